@@ -1,0 +1,50 @@
+// However crooked the atlas draws them, the districts lie on a grid. So each has one neighbor at
+// each point of the compass, and "the next district east" always means one place.
+
+pub table Bearing | across: Int | down: Int | letter: Str {
+  north           | 0           | -1        | "N"
+  east            | 1           | 0         | "E"
+  south           | 0           | 1         | "S"
+  west            | -1          | 0         | "W"
+}
+
+pub fn Bearing.opposite(self) -> Bearing {
+  match self {
+    :north => :south
+    :east => :west
+    :south => :north
+    :west => :east
+  }
+}
+
+// A square of the grid, counted from the northwest corner.
+pub data Cell { column: Int, row: Int }
+
+// How many districts away something is. The traveler never knows her Cell, but by counting borders
+// she always knows her Offset from where she woke.
+pub data Offset { east: Int = 0, south: Int = 0 }
+
+pub fn Cell.new(column: Int, row: Int) -> Cell { Cell { column, row } }
+
+pub fn Cell.plus(self, offset: Offset) -> Cell { Cell(@column + offset.east, @row + offset.south) }
+
+pub fn Cell.next(self, bearing: Bearing) -> Cell { @plus(Offset {}.next(bearing)) }
+
+pub fn Cell.is_beside(self, other: Cell) -> Bool {
+  (@column - other.column).abs() + (@row - other.row).abs() == 1
+}
+
+pub fn Offset.next(self, bearing: Bearing) -> Offset {
+  Offset { east: @east + bearing.across, south: @south + bearing.down }
+}
+
+pub fn Offset.distance(self) -> Int { @east.abs() + @south.abs() }
+
+expect Cell(3, 3).next(:north) == Cell(3, 2) and Cell(3, 3).next(:east) == Cell(4, 3)
+expect not Cell(3, 3).is_beside(Cell(4, 4)) and not Cell(3, 3).is_beside(Cell(3, 3))
+
+test "the opposite bearing leads back" (bearing: Bearing) {
+  there = Cell(3, 3).next(bearing)
+  expect there.is_beside(Cell(3, 3))
+  expect there.next(bearing.opposite()) == Cell(3, 3)
+}
