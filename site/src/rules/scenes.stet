@@ -1,0 +1,118 @@
+// What the traveler sees as she walks. The roads are cut into miles, and each mile is one scene.
+import ./customs { Custom, Topic }
+import ./grid { Bearing, Cell, Offset }
+import ./records { Border, Country, District, Place }
+
+pub type Stretch = crossroads | lane(Bearing) | border(Bearing)
+
+// Where she is, as far as she can tell.
+pub data Spot { offset: Offset = Offset {}, stretch: Stretch = :crossroads }
+
+pub type Sight = custom(Custom) | border(Bearing, Border)
+
+// The scenery is drawn from `sights`, and the notebook copies the same list. A scene doesn't say
+// which district it's in, so a picture of it can't give away anything else.
+pub data Scene { spot: Spot, sights: List<Sight>, village_stem: Text }
+
+// Whether the atlas says that this can be seen in the district.
+pub fn has_sight(district: District, sight: Sight) -> Bool {
+  match sight {
+    :custom(custom) => district.keeps(custom)
+    :border(side, border) => district.borders.toward(side) == border
+  }
+}
+
+// Whether someone who woke at `home` could have seen this in the district at `offset`.
+pub fn could_see(country: Country, home: Cell, offset: Offset, sight: Sight) -> Bool {
+  district = country.district(home.plus(offset)) else return false
+  has_sight(district, sight)
+}
+
+pub spec fn agrees_with_atlas(scene: Scene, country: Country, home: Cell) -> Bool {
+  every sight in scene.sights { could_see(country, home, scene.spot.offset, sight) }
+}
+
+fn topics_at(place: Place) -> List<Topic> {
+  match place {
+    :cottage => [:roofs]
+    :pasture => [:fences]
+    :field => [:crops]
+    :farm => [:roofs, :crops, :fences]
+    :village => [:roofs, :names]
+  }
+}
+
+fn sights_on(district: District, stretch: Stretch) -> List<Sight> {
+  claim not result.is_empty()
+  claim every sight in result { has_sight(district, sight) }
+
+  place = match stretch {
+    :crossroads => district.crossroads
+    :lane(side) => district.lanes.toward(side)
+    :border(side) => return [:border(side, district.borders.toward(side))]
+  }
+
+  topics_at(place).map(topic => Sight.custom(district.custom(topic)))
+}
+
+// This is none if the spot is in the water.
+fn scene_at(country: Country, home: Cell, spot: Spot) -> Scene? {
+  claim if result is some(scene) { agrees_with_atlas(scene, country, home) }
+
+  district = try country.district(home.plus(spot.offset))
+  Scene { spot, sights: sights_on(district, spot.stretch), village_stem: district.village_stem }
+}
+
+// The spot that's a mile away, if the road runs in that direction.
+fn Spot.next(self, bearing: Bearing) -> Spot? {
+  back = bearing.opposite()
+  match @stretch {
+    :crossroads => Spot { ..self, stretch: :lane(bearing) }
+    :lane(side) if side == bearing => Spot { ..self, stretch: :border(side) }
+    :lane(side) if side == back => Spot { ..self, stretch: :crossroads }
+    :border(side) if side == bearing => Spot { offset: @offset.next(side), stretch: :lane(back) }
+    :border(side) if side == back => Spot { ..self, stretch: :lane(side) }
+    else => none
+  }
+}
+
+// How many miles east and south of the first crossroads this is.
+pub fn Spot.miles(self) -> (Int, Int) {
+  (east, south) = (@offset.east * 4, @offset.south * 4)
+  match @stretch {
+    :crossroads => (east, south)
+    :lane(side) => (east + side.across, south + side.down)
+    :border(side) => (east + 2 * side.across, south + 2 * side.down)
+  }
+}
+
+// The scene that's a mile away, unless there's no road that way or it ends at the water.
+pub fn next_scene(country: Country, home: Cell, from: Spot, bearing: Bearing) -> Scene? {
+  claim if result is some(scene) { agrees_with_atlas(scene, country, home) }
+
+  spot = try from.next(bearing)
+
+  // Two districts share a border. She names it from the one nearer home, so that it's the same
+  // clue whichever way she crosses it.
+  if spot.stretch is :border(side) and spot.offset.next(side).distance() < spot.offset.distance() {
+    nearer = Spot { offset: spot.offset.next(side), stretch: :border(side.opposite()) }
+    if scene_at(country, home, nearer) is some(scene) { return scene }
+  }
+
+  scene_at(country, home, spot)
+}
+
+// Every scene of a walk, from the one that she wakes to. It stops at a move that can't be made.
+pub fn walk(country: Country, home: Cell, moves: [Bearing]) -> List<Scene> {
+  claim every scene in result { agrees_with_atlas(scene, country, home) }
+  claim result.size <= moves.size + 1
+
+  var here = scene_at(country, home, Spot {}) else return []
+  var scenes: List<Scene> = [here]
+  for bearing in moves {
+    here = next_scene(country, home, here.spot, bearing) else break
+    scenes.push(here)
+  }
+
+  scenes
+}
