@@ -1,0 +1,73 @@
+// The notebook, and what can be worked out from it.
+import ./grid { Bearing, Cell, Offset }
+import ./records { Country }
+import ./scenes { Scene, Sight, could_see, walk }
+
+// A sight, and which district it was in, counted from where she woke.
+pub data Clue { offset: Offset, sight: Sight }
+
+pub fn shows(scene: Scene, clue: Clue) -> Bool {
+  scene.spot.offset == clue.offset and scene.sights.has(clue.sight)
+}
+
+// All that came into view, in the order that it first did.
+pub fn noted(scenes: [Scene]) -> List<Clue> {
+  claim every clue in result {
+    any scene in scenes { shows(scene, clue) }
+  }
+
+  claim every scene in scenes {
+    every sight in scene.sights { result.has(Clue { offset: scene.spot.offset, sight }) }
+  }
+
+  claim every later in 0..result.size {
+    every earlier in 0..later { result[earlier] != result[later] }
+  }
+
+  var clues = List<Clue>()
+  for scene in scenes {
+    for sight in scene.sights {
+      clue = Clue { offset: scene.spot.offset, sight }
+      if not clues.has(clue) { clues.push(clue) }
+    }
+  }
+
+  clues
+}
+
+fn fits(country: Country, home: Cell, clues: [Clue]) -> Bool {
+  clues.all(clue => could_see(country, home, clue.offset, clue.sight))
+}
+
+// The districts where she might have woken, going only by these clues and the atlas.
+pub fn candidates(country: Country, clues: [Clue]) -> List<Cell> {
+  claim every cell in result { country.cells().has(cell) and fits(country, cell, clues) }
+  claim every cell in country.cells() {
+    if fits(country, cell, clues) { result.has(cell) }
+  }
+
+  country.cells().filter(cell => fits(country, cell, clues))
+}
+
+// A clue, and the districts that fit it and all those before it.
+pub data Deduction { clue: Clue, remaining: List<Cell> }
+
+// How each thing that she saw narrowed the map. It isn't told where she woke.
+pub fn review(country: Country, scenes: [Scene]) -> List<Deduction> {
+  spec notebook = noted(scenes)
+  claim result.size == notebook.size
+  claim every i in 0..result.size {
+    result[i].clue == notebook[i] and result[i].remaining == candidates(country, notebook[..i + 1])
+  }
+
+  clues = noted(scenes)
+  List.filled_by(clues.size, i => {
+    Deduction { clue: clues[i], remaining: candidates(country, clues[..i + 1]) }
+  })
+}
+
+// Wherever she walks, nothing that she sees can rule out the district where she really woke.
+pub proof fn never_misleads(country: Country, home: Cell, moves: [Bearing]) {
+  require country.cells().has(home)
+  claim every step in review(country, walk(country, home, moves)) { step.remaining.has(home) }
+}
