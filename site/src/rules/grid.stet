@@ -30,9 +30,11 @@ pub fn Cell.plus(self, offset: Offset) -> Cell { Cell(@column + offset.east, @ro
 
 pub fn Cell.next(self, bearing: Bearing) -> Cell { @plus(Offset {}.next(bearing)) }
 
-pub fn Cell.is_beside(self, other: Cell) -> Bool {
-  (@column - other.column).abs() + (@row - other.row).abs() == 1
+pub fn Cell.distance_to(self, other: Cell) -> Int {
+  (@column - other.column).abs() + (@row - other.row).abs()
 }
+
+pub fn Cell.is_beside(self, other: Cell) -> Bool { @distance_to(other) == 1 }
 
 pub fn Offset.next(self, bearing: Bearing) -> Offset {
   Offset { east: @east + bearing.across, south: @south + bearing.down }

@@ -1,0 +1,39 @@
+import ../rules/customs { Topic }
+import ../rules/grid { Bearing }
+import ../rules/starts { choose_starts }
+
+expect invent(7) == invent(7) and invent(7).districts != invent(8).districts
+
+test "neighbors agree about the border between them" (number: u32) {
+  country = invent(number)
+  for district in country.districts {
+    for side in Bearing.all {
+      border = district.borders.toward(side)
+      match country.district(district.cell.next(side)) {
+        some(other) => expect border != :shore and border == other.borders.toward(side.opposite())
+        none => expect border == :shore
+      }
+    }
+  }
+}
+
+test "a custom's history lists just the districts that keep it" (number: u32) {
+  country = invent(number)
+  expect Topic.all.all(topic => country.histories.count(it => it.custom.topic() == topic) == 4)
+  for history in country.histories {
+    keepers = country.districts.filter(it => it.keeps(history.custom)).map(it => it.cell)
+    expect history.years.keys() == keepers
+    expect history.years.get(history.birthplace) == 0
+  }
+}
+
+test "districts have different names, and none ends as a village's might" (number: u32) {
+  district_names = invent(number).districts.map(district => district.name)
+  expect Set.of(district_names).size == 44
+  expect not district_names.any(name => Ending.all.any(ending => name.ends_with(ending.name)))
+}
+
+test "a country has five different places to wake in" {
+  starts = choose_starts(invent(each(1..=40)))
+  expect Set.of(starts.map(start => start.home)).size == 5
+}
