@@ -27,6 +27,8 @@ pub fn spread(land: Land, birthplaces: [Cell]) -> List<Arrival> {
 
   network = graph.Network.from_edges(land.cells.size, roads) else panic("a road leads nowhere")
   sources = birthplaces.map(cell => position(land, cell))
+
+  // allow(slow-guard): It looks once at each of a few birthplaces.
   paths = network.shortest_paths(sources, delays)
   nearest = paths.starts()
 

@@ -1,4 +1,5 @@
 // The things that differ from one district to another.
+import json { Json }
 
 pub table Roof | label: Str {
   steep        | "Steep gables"
@@ -39,6 +40,12 @@ pub table Topic | title: Str {
 }
 
 pub type Custom = roof(Roof) | crop(Crop) | fence(Fence) | ending(Ending)
+
+pub Roof is Json
+pub Crop is Json
+pub Fence is Json
+pub Ending is Json
+pub Custom is Json
 
 pub fn Custom.topic(self) -> Topic {
   match self {

@@ -1,5 +1,6 @@
 // However crooked the atlas draws them, the districts lie on a grid. So each has one neighbor at
 // each point of the compass, and "the next district east" always means one place.
+import json { Json }
 
 pub table Bearing | across: Int | down: Int | letter: Str {
   north           | 0           | -1        | "N"
@@ -7,6 +8,8 @@ pub table Bearing | across: Int | down: Int | letter: Str {
   south           | 0           | 1         | "S"
   west            | -1          | 0         | "W"
 }
+
+pub Bearing is Json
 
 pub fn Bearing.opposite(self) -> Bearing {
   match self {
@@ -19,6 +22,7 @@ pub fn Bearing.opposite(self) -> Bearing {
 
 // A square of the grid, counted from the northwest corner.
 pub data Cell { column: Int, row: Int }
+pub Cell is Json
 
 // How many districts away something is. The traveler never knows her Cell, but by counting borders
 // she always knows her Offset from where she woke.

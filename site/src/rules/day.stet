@@ -1,0 +1,83 @@
+// One day, from waking to the guess.
+import json { Json }
+import ./customs { Custom }
+import ./grid { Bearing, Cell }
+import ./records { Country, District }
+import ./scenes { walk }
+import ./starts { short_walk }
+
+pub const daylight = 12  // A mile takes an hour, since she stops to sketch.
+pub const full_marks = 100
+pub const points_per_extra_mile = 5
+pub const next_door_points = 25
+
+// All that a player can do in a day.
+pub type Act = step(Bearing) | tick(Custom) | cross_out(Cell) | rub_out | pin(Cell) | declare
+
+// `ticked` and `crossed_out` are her pencil marks in the atlas, and may well be wrong.
+pub type Day {
+  pub readonly moves: List<Bearing> = [],
+  pub readonly ticked: List<Custom> = [],
+  pub readonly crossed_out: List<Cell> = [],
+  pub readonly pin: Cell? = none,
+  pub readonly is_over: Bool = false,
+}
+  claim @moves.size <= daylight
+  claim if @is_over { @pin is not none }
+
+pub Day is Json
+
+pub fn Day.new() -> Day { Day {} }
+
+pub fn Day.can_step(self, bearing: Bearing, country: Country, home: Cell) -> Bool {
+  if @is_over or @moves.size >= daylight { return false }
+  moves = @moves + [bearing]
+  walk(country, home, moves).size > moves.size
+}
+
+pub fn Day.apply(edit self, act: Act, country: Country, home: Cell) {
+  // Once the answer shows, she can neither move her pin nor add to what she saw.
+  claim if old @is_over { identical(self, old self) }
+
+  // Nor can a mile be taken back.
+  claim @moves.starts_with(old @moves)
+
+  if @is_over { return }
+  match act {
+    :step(bearing) => if @can_step(bearing, country, home) { @moves.push(bearing) }
+    :tick(custom) => {
+      was_ticked = @ticked.has(custom)
+      @ticked.retain(other => other.topic() != custom.topic())
+      if not was_ticked { @ticked.push(custom) }
+    }
+    :cross_out(cell) if @crossed_out.has(cell) => @crossed_out.retain(other => other != cell)
+    :cross_out(cell) => @crossed_out.push(cell)
+    :rub_out => (@ticked, @crossed_out) = ([], [])
+    :pin(cell) => if country.cells().has(cell) { @pin = cell }
+    :declare => @is_over = @pin is not none
+  }
+}
+
+pub fn Day.rules_out(self, district: District) -> Bool {
+  @crossed_out.has(district.cell) or not @ticked.all(custom => district.keeps(custom))
+}
+
+pub type Verdict = found | next_door | lost
+
+pub fn Day.verdict(self, home: Cell) -> Verdict {
+  claim (result == :found) == (@pin == home)
+
+  pin = @pin else return :lost
+  if pin == home { :found } else if pin.is_beside(home) { :next_door } else { :lost }
+}
+
+pub fn Day.points(self, home: Cell) -> Int {
+  // However long she takes, being right is worth more than any wrong guess.
+  claim if @pin == home { 65 <= result <= 100 } else { 0 <= result <= 25 }
+
+  match @verdict(home) {
+    :found => full_marks - points_per_extra_mile * max(0, @moves.size - short_walk)
+    :next_door => next_door_points
+    :lost => 0
+  }
+}

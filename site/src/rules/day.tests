@@ -1,0 +1,47 @@
+import ./samples { arn, bel, cor, dun, tiny_country }
+
+fn day_in_arn(acts: [Act]) -> Day {
+  var day = Day()
+  for act in acts { day.apply(act, tiny_country(), arn) }
+  day
+}
+
+fn pacing(miles: Size) -> List<Act> {
+  List.filled_by(miles, mile => Act.step(if mile % 2 == 0 { :east } else { :west }))
+}
+
+fn left_by(acts: [Act]) -> List<Cell> {
+  day = day_in_arn(acts)
+  tiny_country().districts.filter(it => not day.rules_out(it)).map(it => it.cell)
+}
+
+test "a step off the road costs nothing, and nightfall ends the walk" {
+  expect day_in_arn([:step(:east), :step(:north), :step(:east)]).moves == [:east, :east]
+  expect day_in_arn(pacing(20)).moves.size == 12
+}
+
+test "a guess needs a pin on land" {
+  expect not day_in_arn([:declare]).is_over
+  expect not day_in_arn([:pin(Cell(1, 1)), :declare]).is_over
+  expect day_in_arn([:pin(bel), :declare, :pin(arn)]).pin == bel
+}
+
+test "points" {
+  expect day_in_arn(pacing(5) + [:pin(arn)]).points(arn) == 100
+  expect day_in_arn(pacing(6) + [:pin(arn)]).points(arn) == 95
+  expect day_in_arn(pacing(12) + [:pin(arn)]).points(arn) == 65
+  expect day_in_arn([:pin(bel)]).points(arn) == 25
+  expect day_in_arn([:pin(cor)]).points(arn) == 0
+}
+
+test "ticks combine across topics, and replace each other within one" {
+  (steep, bell, wheat) = (Act.tick(:roof(:steep)), Act.tick(:roof(:bell)), Act.tick(:crop(:wheat)))
+  expect left_by([steep, wheat]) == [arn, bel]
+  expect left_by([steep, wheat, bell]) == [dun]
+  expect left_by([steep, wheat, steep]) == [arn, bel, dun]
+}
+
+test "pencil marks can be rubbed out" {
+  expect left_by([:cross_out(arn), :cross_out(cor), :cross_out(arn)]) == [arn, bel, dun]
+  expect left_by([:cross_out(arn), :tick(:roof(:bell)), :rub_out]).size == 4
+}
