@@ -5,7 +5,7 @@ const district_heads = "Al Bar Brin Cal Cor Dun Dar El Es Fal Fen Gar Gil Hal He
   + " Lor Lun Mar Mel Nor Nev Or Os Pel Pol Quen Ros Run Sal Sor Tar Tam Ul Um Val Ver Wen Wyn Yar"
   + " Zel Ard Bel Tor"
 
-const district_tails = "a en et ia in is on ow y eth and ey"
+const district_tails = "a en eth ia is mar dal ney wen ay"
 
 const village_stems = "Amber Brant Calder Dorn Elder Farn Grend Hask Isk Jarn Kest Lind Marl Nett"
   + " Orl Pell Rook Sedg Tarn Ulst Varn Wend Yarr Zell Bram Crom Drav Fask Gorm Hart Kirn Lask"

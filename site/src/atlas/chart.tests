@@ -1,0 +1,18 @@
+import ../invention/country { invent }
+
+test "the coast fits on the page" (number: u32) {
+  for at in lines_of(invent(number), :shore).flatten() {
+    expect 0.0 < at.x < F64(width) and 0.0 < at.y < F64(height)
+  }
+}
+
+test "a neighbor is drawn nearer to its own bearing than to any other" (number: u32) {
+  country = invent(number)
+  for cell in country.cells() {
+    for side in Bearing.all.filter(it => country.cells().has(cell.next(it))) {
+      way = along_lane(country, cell.next(side), side, 0.0) - along_lane(country, cell, side, 0.0)
+      heading = point(F64(side.across), F64(side.down))
+      expect way.dot(heading) > way.cross(heading).abs()
+    }
+  }
+}

@@ -1,0 +1,73 @@
+// The map in the atlas.
+import ../drawing { moved_to }
+import ../game
+import ../rules/customs { Topic }
+import ./chart { height, width }
+import ./plates { legend, symbols, tint }
+
+pub view CountryMap(topic: Topic) {
+  <svg
+    class="map"
+    viewBox="0 0 {width} {height}"
+    role="group"
+    aria-label="Map of {game.country.name}"
+  >
+    <Sea/>
+    for i, district in game.country.districts {
+      custom = district.custom(topic)
+      <path
+        class="district tint-{tint(game.country, custom)}"
+        d={game.chart.regions[i].outline}
+        aria-label={district.name}
+      >
+        <title>"{district.name}: {custom.label()}"</title>
+      </path>
+    }
+    <g class="overprint" aria-hidden="true">
+      <Terrain/>
+      <Lettering topic={topic}/>
+    </g>
+  </svg>
+}
+
+view Sea() {
+  <g aria-hidden="true">
+    // Strokes of two colors, each narrower than the last, leave thin ripples along the coast.
+    for reach in [44, 26, 12] {
+      <path class="ripple" d={game.chart.coast} stroke-width={reach}/>
+      <path class="calm" d={game.chart.coast} stroke-width={reach - 2}/>
+    }
+    <g class="rose" transform={moved_to(game.chart.compass_rose)}>
+      <circle r="14"/>
+      <path d="M0 -24L4 -4L24 0L4 4L0 24L-4 4L-24 0L-4 -4Z"/>
+      <path class="shaded" d="M0 0V-24L4 -4ZH24L4 4ZV24L-4 4ZH-24L-4 -4Z"/>
+      <text y="-28">"N"</text>
+    </g>
+  </g>
+}
+
+view Terrain() {
+  <path class="roads" d={game.chart.roads}/>
+  for river in game.chart.rivers {
+    <path class="river" d={river}/>
+  }
+  <path class="coast" d={game.chart.coast}/>
+  for i, peak in game.chart.peaks key i {
+    <g class="peak" transform="{moved_to(peak)} scale({0.9 + 0.15 * F64(i % 3)})">
+      <path d="M-9 5L0 -9L9 5"/>
+      <path class="shaded" d="M0 -9L9 5H2L-1 -2Z"/>
+    </g>
+  }
+}
+
+view Lettering(topic: Topic) {
+  live birthplaces = legend(game.country, topic).map(history => history.birthplace)
+
+  for i, district in game.country.districts {
+    <g transform={moved_to(game.chart.regions[i].center)}>
+      if @birthplaces.has(district.cell) { <circle class="birthplace" r="7.5"/> }
+      <path class="symbol" d={symbols[tint(game.country, district.custom(topic))]}/>
+      <text class="name" y="18">{district.name}</text>
+    </g>
+  }
+}
