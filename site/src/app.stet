@@ -1,4 +1,5 @@
 import ./atlas/atlas { Atlas }
+import ./scenery/rows { Tiles }
 
 view Page() {
   <div class="desk light">
@@ -9,5 +10,6 @@ view Page() {
       <div class="outdoors"></div>
       <Atlas/>
     </main>
+    <Tiles/>
   </div>
 }

@@ -2,6 +2,7 @@
 import widgets/tabs
 import ../game
 import ../rules/customs { Topic }
+import ../scenery/sketch { CustomSketch }
 import ./map { CountryMap }
 import ./plates { legend, symbols }
 
@@ -32,6 +33,7 @@ view Legend() {
   <div class="legend">
     for tint, history in legend(game.country, @topic) {
       <div class="entry tint-{tint}">
+        <CustomSketch custom={history.custom}/>
         <span class="caption">
           <svg viewBox="-5 -5 10 10" aria-hidden="true"><path d={symbols[tint]}/></svg>
           {history.custom.label()}

@@ -1,5 +1,6 @@
 import test_tabs { css, open_tab, role }
 import ../invention/country { invent }
+import ../looking { drawn_customs }
 import ../rules/grid { Bearing }
 
 with test_tabs
@@ -24,4 +25,13 @@ test "the map has each recorded river and range once" {
   both_sides = invent(7).districts.flat_map(it => Bearing.all.map(side => it.borders.toward(side)))
   expect tab.count(css(".map .river")) * 2 == both_sides.count(it => it == :river)
   expect tab.count(css(".map .peak")) / 2 == both_sides.count(it => it == :mountains)
+}
+
+test "the legend pictures the custom that it names" {
+  tab = open_tab("/?country=7")
+  for history in invent(7).histories {
+    tab.click(role(:tab, history.custom.topic().title))
+    expect drawn_customs(tab, ".entry.tint-{plates.tint(invent(7), history.custom)}")
+      == [history.custom]
+  }
 }

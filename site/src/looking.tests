@@ -1,0 +1,16 @@
+// Helpers for page tests, which read back what's drawn.
+import test_tabs { BrowserTab, css }
+import ./rules/customs { Crop, Custom, Ending, Fence, Roof }
+
+// The customs that are pictured inside an element, in the order of the topics.
+pub fn drawn_customs(tab: BrowserTab, within: Str) -> List<Custom> {
+  signs = tab.texts(css("{within} .village-sign"))
+  roofs = Roof.all.filter(it => tab.count(css("{within} .roof-{it.name}")) > 0)
+  crops = Crop.all.filter(it => tab.count(css("{within} [fill='url(#crop-{Int(it)})']")) > 0)
+  fences = Fence.all.filter(it => tab.count(css("{within} [fill='url(#fence-{Int(it)})']")) > 0)
+  endings = Ending.all.filter(it => signs.any(sign => sign.ends_with(it.name)))
+  roofs.map(it => Custom.roof(it))
+    + crops.map(it => Custom.crop(it))
+    + fences.map(it => Custom.fence(it))
+    + endings.map(it => Custom.ending(it))
+}
