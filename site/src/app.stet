@@ -1,4 +1,5 @@
 import ./atlas/atlas { Atlas }
+import ./road { Road }
 import ./scenery/rows { Tiles }
 
 view Page() {
@@ -7,7 +8,7 @@ view Page() {
       <h1>"Somewhere in the Provinces"</h1>
     </header>
     <main>
-      <div class="outdoors"></div>
+      <div class="outdoors"><Road/></div>
       <Atlas/>
     </main>
     <Tiles/>
