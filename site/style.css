@@ -14,6 +14,7 @@
   --rule: #d9cbab;
   --sea: #cfe2dc;
   --cloth: #2c403c;
+  --step-time: 1.2s;
 }
 
 html, body { background: var(--cloth) }
@@ -31,7 +32,7 @@ h2 { margin: 0; font-size: 1.2rem; font-style: italic; font-weight: 600 }
 .desk { max-width: max(64rem, 168dvh); margin: 0 auto; padding: 0 1rem 1rem; background: none; color: var(--ink) }
 .masthead { display: flex; flex-wrap: wrap; align-items: center; gap: 0.2rem 1.2rem; padding: 0.55rem 0; color: var(--paper) }
 .masthead h1 { margin: 0; font-size: 1.55rem; font-style: italic; font-weight: 400 }
-main { display: grid; grid-template-columns: minmax(0, 57fr) minmax(0, 43fr); gap: 1rem; align-items: start }
+main { display: grid; grid-template-columns: minmax(0, 55fr) minmax(0, 45fr); gap: 1rem; align-items: start }
 .outdoors { display: grid; grid-template-columns: minmax(0, 1fr); gap: 1rem }
 
 @media (max-width: 56rem) {

@@ -1,4 +1,5 @@
 import ./atlas/atlas { Atlas }
+import ./game
 import ./road { Road }
 import ./scenery/rows { Tiles }
 
@@ -8,7 +9,7 @@ view Page() {
       <h1>"Somewhere in the Provinces"</h1>
     </header>
     <main>
-      <div class="outdoors"><Road/></div>
+      <div class="outdoors"><Road mile={game.scenes.size - 1}/></div>
       <Atlas/>
     </main>
     <Tiles/>

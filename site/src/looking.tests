@@ -1,6 +1,7 @@
-// Helpers for page tests, which read back what's drawn.
-import test_tabs { BrowserTab, css }
+// Helpers for page tests.
+import test_tabs { BrowserTab, css, wait }
 import ./rules/customs { Crop, Custom, Ending, Fence, Roof }
+import ./rules/grid { Bearing }
 
 // The customs that are pictured inside an element, in the order of the topics.
 pub fn drawn_customs(tab: BrowserTab, within: Str) -> List<Custom> {
@@ -13,4 +14,11 @@ pub fn drawn_customs(tab: BrowserTab, within: Str) -> List<Custom> {
     + crops.map(it => Custom.crop(it))
     + fences.map(it => Custom.fence(it))
     + endings.map(it => Custom.ending(it))
+}
+
+pub fn stroll(tab: BrowserTab, moves: [Bearing]) {
+  for bearing in moves {
+    tab.click("Walk {bearing.name}")
+    wait(1300ms)
+  }
 }

@@ -1,14 +1,42 @@
-import test_tabs { open_tab }
+import test_tabs { css, open_tab, wait }
 import ./invention/country { invent }
-import ./looking { drawn_customs }
+import ./looking { drawn_customs, stroll }
+import ./rules/customs { Topic }
 import ./rules/starts { choose_starts }
 
 with test_tabs
 
-test "she wakes in sight of one custom, which the records give to her district" {
+test "the lanes round her crossroads show the district's four recorded customs, and no others" {
   number = each(1, 2, 3)
   country = invent(number)
   home = country.district(choose_starts(country)[0].home) else panic("she woke at sea")
-  drawn = drawn_customs(open_tab("/?country={number}"), ".scene.here")
-  expect drawn.size == 1 and home.keeps(drawn[0])
+
+  tab = open_tab("/?country={number}")
+  var seen = drawn_customs(tab, ".scene.here")
+  expect seen.size == 1
+  for bearing in Bearing.all {
+    stroll(tab, [bearing])
+    for custom in drawn_customs(tab, ".scene.here") { seen.push_unique(custom) }
+    stroll(tab, [bearing.opposite()])
+  }
+
+  expect seen.sorted_by(it => Int(it.topic())) == Topic.all.map(topic => home.custom(topic))
+}
+
+test "a second click doesn't hurry her past a scene, and she keeps to the road" {
+  tab = open_tab("/?country=7")
+  tab.click("Walk east")
+  tab.click("Walk east")
+  wait(2s)
+  expect tab.texts(css(".daylight")) == ["11 miles before dark"]
+  expect tab.count(css(".hours .lit")) == 11 and tab.count(css(".scene")) == 1
+  expect tab.texts(css(".walk:enabled")) == ["east", "west"]
+}
+
+test "she stops at dusk" {
+  tab = open_tab("/?country=7")
+  for _ in 0..6 { stroll(tab, [:east, :west]) }
+  expect tab.texts(css(".narration b")) == ["7 p.m."]
+  expect tab.texts(css(".daylight")) == ["Too dark to walk on"]
+  expect tab.count(css(".walk:enabled")) == 0
 }
