@@ -40,3 +40,17 @@ test "she stops at dusk" {
   expect tab.texts(css(".daylight")) == ["Too dark to walk on"]
   expect tab.count(css(".walk:enabled")) == 0
 }
+
+test "each border is drawn as the records have it" {
+  // Between them, these starts have every kind of border.
+  number = each(2, 6)
+  bearing = each(Bearing.all)
+  country = invent(number)
+  home = country.district(choose_starts(country)[0].home) else panic("she woke at sea")
+
+  tab = open_tab("/?country={number}")
+  stroll(tab, [bearing, bearing])
+  border = home.borders.toward(bearing)
+  expect tab.count(css(".here .border-{border.name}.side-{bearing.name}")) == 1
+  expect drawn_customs(tab, ".here").is_empty()
+}

@@ -1,65 +1,30 @@
 // The picture of one scene, without its sky.
 import ../drawing { moved_to }
-import ../rules/scenes { Scene, Stretch }
+import ../rules/scenes { Scene }
+import ./borders { Borderland }
+import ./ground { Hills, Meadow, Roads }
 import ./houses { House }
 import ./ornaments { Decoration }
 import ./rows { CropRow, FenceRow, tile_width }
 import ./sketch { VillageSign }
-import ./staging { Prop, height, props_for, runs_east, runs_north, width }
+import ./staging { Prop, height, props_for, width }
 
 pub view Landscape(scene: Scene, seed: Int) {
+  live variety = seed + scene.spot.miles().0 * 3 + scene.spot.miles().1 * 11
+  live props = props_for(scene, seed)
+
   <svg viewBox="0 0 {width} {height}" aria-hidden="true">
-    (east, south) = scene.spot.miles()
-    <Hills variety={seed + east * 5 + south * 11}/>
-    <Roads stretch={scene.spot.stretch}/>
-    for i, prop in props_for(scene, seed) key i {
-      <Standing prop={prop}/>
+    if scene.sights is [:border(side, border)] {
+      <Borderland side={side} border={border} variety={@variety}>
+        for i, prop in @props key i { <Standing prop={prop}/> }
+      </Borderland>
+    } else {
+      <Hills variety={@variety}/>
+      <Meadow variety={@variety}/>
+      <Roads stretch={scene.spot.stretch}/>
+      for i, prop in @props key i { <Standing prop={prop}/> }
     }
   </svg>
-}
-
-// Each band has the same height at both edges, so that one scene joins the next.
-view Hills(variety: Int) {
-  live swell = variety.floor_mod(7) * 9
-
-  <path
-    d="M0 226C140 226 150 {160 + @swell} 300 {176 + @swell}S560 {240 - @swell} 690 {226 - @swell}S860 226 960 226V300H0Z"
-    fill="#a3c0b2"
-  />
-  <path
-    d="M0 250C120 250 150 {244 - @swell / 2} 270 {244 - @swell / 2}S440 262 560 250S700 {216 + @swell / 2} 780 {222 + @swell / 2}S880 250 960 250V300H0Z"
-    fill="#96b88c"
-  />
-  <path d="M0 262H960V520H0Z" fill="#b7cc85"/>
-  <path d="M0 292Q240 {272 + @swell / 3} 480 292T960 292V520H0Z" fill="#a9c474"/>
-  <path d="M0 345Q240 {372 - @swell} 480 345T960 345V520H0Z" fill="#9abb66"/>
-  <path d="M0 420Q240 400 480 420T960 420V520H0Z" fill="#89ae59"/>
-}
-
-view Roads(stretch: Stretch) {
-  <g fill="#e8d3a2" stroke-linecap="round">
-    if runs_north(stretch) {
-      <path class="north-road" d="M476 262C470 310 432 380 388 520H572C534 390 496 320 484 262Z"/>
-    }
-    if runs_east(stretch) {
-      <path class="east-road" d="M0 446Q240 440 480 446T960 446V488Q720 494 480 488T0 488Z"/>
-      <path
-        d="M0 459Q240 453 480 459T960 459M30 476Q240 470 480 476T960 476"
-        fill="none"
-        stroke="#d3b982"
-        stroke-width="2.5"
-        stroke-dasharray="90 26 12 30 150 44"
-      />
-    } else {
-      <path
-        d="M446 520Q466 380 478 290M514 520Q494 380 483 290"
-        fill="none"
-        stroke="#d3b982"
-        stroke-width="2.5"
-        stroke-dasharray="50 16 8 18"
-      />
-    }
-  </g>
 }
 
 view Standing(prop: Prop) {

@@ -3,12 +3,12 @@ import ../rules/day { daylight }
 import ./staging { height, width }
 
 pub table Light | zenith: Literal | horizon: Literal | cast: Literal | window: Literal {
-  dawn          | "#8fb3d6"       | "#ffdcb0"        | "#fff0e0"     | "#4c5c66"
+  dawn          | "#8fb3d6"       | "#ffdcb0"        | "#fff6ec"     | "#4c5c66"
   morning       | "#84b9de"       | "#f4f0d6"        | "#fffaf0"     | "#4c5c66"
   noon          | "#74b4e2"       | "#dff0f0"        | "#ffffff"     | "#4c5c66"
-  evening       | "#88add0"       | "#ffe2a6"        | "#ffecc8"     | "#4c5c66"
-  sunset        | "#8188bd"       | "#ffb97d"        | "#f3c7ae"     | "#ffd977"
-  dusk          | "#4f5899"       | "#ff9f80"        | "#a89cc0"     | "#ffe45c"
+  evening       | "#88add0"       | "#ffe2a6"        | "#fff2d8"     | "#4c5c66"
+  sunset        | "#8188bd"       | "#ffb97d"        | "#fad8c2"     | "#ffd977"
+  dusk          | "#4f5899"       | "#ff9f80"        | "#c4b4d2"     | "#ffe45c"
 }
 
 pub table light_after(miles: Int) -> Light {

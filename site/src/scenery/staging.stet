@@ -3,6 +3,7 @@ import random { Rng }
 import ../drawing { Point, point }
 import ../rules/customs { Crop, Custom, Fence, Roof, Topic }
 import ../rules/scenes { Scene, Stretch }
+import ./borders { is_dry }
 import ./rows { tile_width }
 
 pub const width = 960.0
@@ -51,11 +52,16 @@ pub fn props_for(scene: Scene, seed: Int) -> List<Prop> {
   stage.scatter(:flowers, 6, 434.0, 438.0)
   stage.scatter(:grass, 10, 500.0, 522.0)
   stage.scatter(:flowers, 10, 506.0, 524.0)
+  if scene.sights is [:border(bearing, border)] {
+    if border == :open { stage.put(:ornament(:oak), 310.0, 350.0, size: 2.0) }
+    stage.props.retain(prop => is_dry(prop.at, bearing, border))
+  }
+
   stage.props.sorted_by(prop => prop.at.y)
 }
 
 // How large things look at this height in the picture.
-fn perspective(y: F64) -> F64 { (y - 232.0) / 200.0 }
+pub fn perspective(y: F64) -> F64 { (y - 232.0) / 200.0 }
 
 // How far from the middle something has to be, to keep off the road that runs north.
 fn verge(y: F64) -> F64 { 14.0 + (y - horizon) * 0.42 }
