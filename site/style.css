@@ -26,14 +26,15 @@ h2 { margin: 0; font-size: 1.2rem; font-style: italic; font-weight: 600 }
 .tint-3 { --tint: #c6b5dc }
 
 .sheet { padding: 0.7rem 0.9rem; border-radius: 6px; background: var(--paper); box-shadow: 0 4px 16px #0005 }
-.sketch { display: block; width: 100%; height: 3.9rem }
+.sketch { display: block; width: 100%; height: var(--sketch-height, 3.9rem) }
+.vignette { border-radius: 2px; background: #d9eaf0 }
 
 /* The width follows the window's height, so that the road and the whole atlas show at once. */
 .desk { max-width: max(64rem, 168dvh); margin: 0 auto; padding: 0 1rem 1rem; background: none; color: var(--ink) }
 .masthead { display: flex; flex-wrap: wrap; align-items: center; gap: 0.2rem 1.2rem; padding: 0.55rem 0; color: var(--paper) }
 .masthead h1 { margin: 0; font-size: 1.55rem; font-style: italic; font-weight: 400 }
-main { display: grid; grid-template-columns: minmax(0, 55fr) minmax(0, 45fr); gap: 1rem; align-items: start }
-.outdoors { display: grid; grid-template-columns: minmax(0, 1fr); gap: 1rem }
+main { display: grid; grid-template-columns: minmax(0, 55fr) minmax(0, 45fr); gap: 1rem; }
+.outdoors { display: grid; grid-template-columns: minmax(0, 1fr); grid-template-rows: auto 1fr; gap: 1rem }
 
 @media (max-width: 56rem) {
   .desk { padding: 0 0.5rem 1rem }

@@ -1,5 +1,6 @@
 import ./atlas/atlas { Atlas }
 import ./game
+import ./notebook { Notebook }
 import ./road { Road }
 import ./scenery/rows { Tiles }
 
@@ -9,7 +10,7 @@ view Page() {
       <h1>"Somewhere in the Provinces"</h1>
     </header>
     <main>
-      <div class="outdoors"><Road mile={game.scenes.size - 1}/></div>
+      <div class="outdoors"><Road mile={game.scenes.size - 1}/><Notebook/></div>
       <Atlas/>
     </main>
     <Tiles/>

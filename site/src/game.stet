@@ -2,6 +2,7 @@
 import router
 import ./atlas/chart { survey }
 import ./invention/country { invent }
+import ./rules/clues { Clue, shows }
 import ./rules/day { Act, Day }
 import ./rules/grid { Bearing }
 import ./rules/scenes { walk }
@@ -20,6 +21,11 @@ pub var day = Day()
 pub live start = @starts[0]
 pub live scenes = walk(@country, @start.home, @day.moves)
 pub live open_ways = Bearing.all.filter(bearing => @day.can_step(bearing, @country, @start.home))
+
+// How many miles she had walked when a clue first came into view.
+pub fn first_seen(clue: Clue) -> Size {
+  @scenes.find_where(scene => shows(scene, clue)) else panic("a clue was noted without being seen")
+}
 
 pub fn play(act: Act) { @day.apply(act, @country, @start.home) }
 

@@ -24,6 +24,17 @@ pub fn sight_label(sight: Sight) -> Text {
   }
 }
 
+// What she writes under a sketch, before she has looked it up.
+pub fn sight_noun(sight: Sight) -> Text {
+  match sight {
+    :custom(:roof(_)) => "A roof"
+    :custom(:crop(_)) => "A crop"
+    :custom(:fence(_)) => "A fence"
+    :custom(:ending(_)) => "A village"
+    :border(_, _) => sight_label(sight)
+  }
+}
+
 pub fn whereabouts(offset: Offset) -> Text {
   (down, across) = (offset.south.abs(), offset.east.abs())
   north_or_south = if offset.south < 0 { "north" } else { "south" }

@@ -2,11 +2,13 @@
 import widgets/tabs
 import ../game
 import ../rules/customs { Topic }
-import ../scenery/sketch { CustomSketch }
+import ../scenery/sketch { Sketch }
 import ./map { CountryMap }
 import ./plates { legend, symbols }
 
 var topic = Topic.roofs
+
+pub fn turn_to(plate: Topic) { @topic = plate }
 
 pub view Atlas() {
   <section class="atlas sheet" aria-label="Atlas">
@@ -33,7 +35,7 @@ view Legend() {
   <div class="legend">
     for tint, history in legend(game.country, @topic) {
       <div class="entry tint-{tint}">
-        <CustomSketch custom={history.custom}/>
+        <Sketch sight={:custom(history.custom)}/>
         <span class="caption">
           <svg viewBox="-5 -5 10 10" aria-hidden="true"><path d={symbols[tint]}/></svg>
           {history.custom.label()}

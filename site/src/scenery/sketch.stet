@@ -1,6 +1,8 @@
 // Small pictures for the atlas and the notebook. They use the scenery's own drawings, so a thing
 // looks the same in all three.
 import ../rules/customs { Custom }
+import ../rules/scenes { Sight }
+import ./borders { Borderland }
 import ./houses { House }
 import ./rows { CropRow, FenceRow }
 
@@ -21,17 +23,32 @@ pub view VillageSign(name: Str) {
   </g>
 }
 
-pub view CustomSketch(custom: Custom, village_stem: Str = "…") {
-  <svg class="sketch" viewBox="-100 -124 200 130" aria-hidden="true">
-    match custom {
-      :roof(roof) => <g transform="scale(0.78)"><House roof={roof} variety={3}/></g>
-      :crop(crop) => <g transform="translate(-90 -8)"><CropRow crop={crop} tiles={3}/></g>
-      :fence(fence) => <g transform="translate(-84 -16) scale(1.4)">
-        <FenceRow fence={fence} tiles={2}/>
-      </g>
-      :ending(ending) => <g transform="translate(0 -8) scale(1.1)">
-        <VillageSign name="{village_stem}{ending.name}"/>
-      </g>
-    }
-  </svg>
+pub view Sketch(sight: Sight, village_stem: Str = "…") {
+  match sight {
+    :custom(custom) => <svg class="sketch" viewBox="-100 -124 200 130" aria-hidden="true">
+      <Specimen custom={custom} village_stem={village_stem}/>
+    </svg>
+    :border(side, border) => <svg
+      class="sketch vignette"
+      viewBox={if border == :mountains { "60 0 840 480" } else { "240 220 480 300" }}
+      preserveAspectRatio="xMidYMid slice"
+      aria-hidden="true"
+    >
+      <Borderland side={side} border={border} variety={0}></Borderland>
+    </svg>
+  }
+}
+
+view Specimen(custom: Custom, village_stem: Str) {
+  match custom {
+    :roof(roof) => <g transform="scale(0.78)"><House roof={roof} variety={3}/></g>
+    :crop(:hops) => <g transform="translate(-90 -8)"><CropRow crop={:hops} tiles={3}/></g>
+    :crop(crop) => <g transform="translate(-90 -8) scale(1.5)"><CropRow crop={crop} tiles={2}/></g>
+    :fence(fence) => <g transform="translate(-90 -12) scale(1.5)">
+      <FenceRow fence={fence} tiles={2}/>
+    </g>
+    :ending(ending) => <g transform="translate(0 -8) scale(1.1)">
+      <VillageSign name="{village_stem}{ending.name}"/>
+    </g>
+  }
 }

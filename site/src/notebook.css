@@ -1,0 +1,26 @@
+.notebook { display: grid; grid-template-columns: minmax(0, 1fr) auto; gap: 0.8rem }
+.pages { display: flex; flex-wrap: wrap; gap: 0.5rem 1.1rem; margin-top: 0.35rem }
+h3 { margin: 0 0 0.3rem; border-bottom: 1px solid; color: var(--red-ink); font-size: 0.9rem; font-weight: 400 }
+.abroad h3 { color: var(--faded-ink) }
+ul { display: flex; flex-wrap: wrap; gap: 0.35rem; margin: 0; padding: 0; list-style: none }
+ul li { display: flex; margin: 0; animation: jot 0.5s calc(var(--step-time) * 0.6) backwards }
+
+.note {
+  --sketch-height: 3.2rem;
+  display: grid; align-content: start; gap: 0.15rem; width: 5.7rem; padding: 0.2rem; border: 1px solid var(--rule);
+  border-radius: 3px; background: #fffcf2; font-size: 0.8rem; line-height: 1.1; text-align: center;
+}
+button.note:hover { border-color: var(--red-ink) }
+.advice { flex: 1 1 14rem; align-self: center; margin: 0; color: var(--faded-ink) }
+.advice b { color: var(--ink) }
+
+figure { width: 7.5rem; margin: 0; color: var(--faded-ink); font-size: 0.8rem; text-align: center }
+figure svg * { vector-effect: non-scaling-stroke }
+rect { fill: #a63d2f1a; stroke: var(--faded-ink); stroke-dasharray: 3 3 }
+rect.abroad { fill: none }
+.route { fill: none; stroke: var(--ink); stroke-width: 2; stroke-linejoin: round }
+.woke { fill: var(--paper); stroke: var(--ink) }
+.now { fill: var(--red-ink) }
+
+@keyframes jot { from { opacity: 0; scale: 1.25; rotate: -6deg } }
+@media (max-width: 30rem) { figure { width: 4.5rem } .note { width: 5.2rem } }

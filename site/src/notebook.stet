@@ -1,0 +1,89 @@
+// Her notebook, which fills as things come into view.
+import ./atlas/atlas
+import ./drawing { Point, line_through, point }
+import ./game
+import ./rules/clues { Clue, noted }
+import ./rules/scenes { Scene }
+import ./scenery/sketch { Sketch }
+import ./wording { sight_label, sight_noun, whereabouts }
+
+pub view Notebook() {
+  live pages = noted(game.scenes).group_by(clue => clue.offset)
+
+  <section class="notebook sheet" aria-label="Notebook">
+    <div>
+      <h2>"Her notebook"</h2>
+      <div class="pages">
+        for offset, clues in @pages key whereabouts(offset) {
+          <div class="page" class.abroad={offset.distance() > 0}>
+            <h3>{whereabouts(offset)}</h3>
+            <ul>
+              for i, clue in clues key i { <li><Note clue={clue}/></li> }
+            </ul>
+          </div>
+        }
+        if game.day.moves.is_empty() { <Advice/> }
+      </div>
+    </div>
+    <RouteSketch/>
+  </section>
+}
+
+view Note(clue: Clue) {
+  live village_stem = game.scenes[game.first_seen(clue)].village_stem
+
+  if clue.sight is :custom(custom) {
+    <button
+      class="note plain"
+      aria-label="Look up {sight_label(clue.sight)}"
+      on.click={atlas.turn_to(custom.topic())}
+    >
+      <Sketch sight={clue.sight} village_stem={@village_stem}/>
+      {sight_noun(clue.sight)}
+    </button>
+  } else {
+    <div class="note"><Sketch sight={clue.sight}/>{sight_noun(clue.sight)}</div>
+  }
+}
+
+view Advice() {
+  <ol class="advice">
+    <li><b>"Walk"</b>" the roads. She sketches all that comes into view."</li>
+    <li><b>"Match"</b>" her sketches to the four plates of the atlas."</li>
+    <li><b>"Pin"</b>" the district where she woke."</li>
+  </ol>
+}
+
+fn in_miles(scene: Scene) -> Point {
+  (east, south) = scene.spot.miles()
+  point(F64(east), F64(south))
+}
+
+// Her route by dead reckoning, with a square for each district that she's been in.
+view RouteSketch() {
+  live route = game.scenes.map(in_miles)
+  live here = @route[@route.size - 1]
+  live middle = @here * 0.5
+  live reach = 3.5 + (@route.map(at => (at - @middle).max_abs_component()).max() else 0.0)
+
+  <figure>
+    <svg
+      viewBox="{@middle.x - @reach} {@middle.y - @reach} {2.0 * @reach} {2.0 * @reach}"
+      aria-hidden="true"
+    >
+      for offset in Set.of(game.scenes.map(scene => scene.spot.offset)) key whereabouts(offset) {
+        <rect
+          class.abroad={offset.distance() > 0}
+          x={offset.east * 4 - 2}
+          y={offset.south * 4 - 2}
+          width="4"
+          height="4"
+        />
+      }
+      <path class="route" d={line_through(@route)}/>
+      <circle class="woke" r="0.45"/>
+      <circle class="now" cx={@here.x} cy={@here.y} r="0.32"/>
+    </svg>
+    <figcaption>"Her route"</figcaption>
+  </figure>
+}

@@ -1,0 +1,33 @@
+import test_tabs { css, open_tab }
+import ./looking { drawn_customs, stroll }
+
+with test_tabs
+
+// In country 7, she wakes by a pasture, with a field to the east and a village to the west.
+
+test "each thing is sketched once, as it looked from the road" {
+  tab = open_tab("/?country=7")
+  fence = drawn_customs(tab, ".here")
+  stroll(tab, [:west])
+  [roof, ending] = drawn_customs(tab, ".here") else panic("it isn't a village")
+  expect tab.texts(css(".note .village-sign")) == tab.texts(css(".here .village-sign"))
+
+  stroll(tab, [:east, :west])
+  expect tab.count(css(".note")) == 3
+  expect drawn_customs(tab, ".notebook") == [roof, fence[0], ending]
+}
+
+test "what she sees beyond a border goes under its own heading" {
+  tab = open_tab("/?country=7")
+  stroll(tab, [:north, :north, :north])
+  expect tab.texts(css(".notebook h3")) == ["Where she woke", "1 district north"]
+  expect tab.texts(css(".page:not(.abroad) .note")) == ["A fence", "A roof", "A river to the north"]
+  expect drawn_customs(tab, ".page.abroad") == drawn_customs(tab, ".here")
+  expect tab.attribute(css(".notebook .route"), "d") == "M0.0 0.0L0.0 -1.0L0.0 -2.0L0.0 -3.0"
+}
+
+test "a sketch opens the atlas at its plate" {
+  tab = open_tab("/?country=7")
+  tab.click("Look up Slanted poles")
+  expect tab.texts(css("[role=tab][aria-selected=true]")) == ["Fences"]
+}
