@@ -4,7 +4,7 @@ import ./atlas/chart { survey }
 import ./invention/country { invent }
 import ./rules/clues { Clue, shows }
 import ./rules/day { Act, Day }
-import ./rules/grid { Bearing }
+import ./rules/grid { Bearing, Cell }
 import ./rules/scenes { walk }
 import ./rules/starts { choose_starts }
 
@@ -21,6 +21,8 @@ pub var day = Day()
 pub live start = @starts[0]
 pub live scenes = walk(@country, @start.home, @day.moves)
 pub live open_ways = Bearing.all.filter(bearing => @day.can_step(bearing, @country, @start.home))
+
+pub fn name_of(cell: Cell) -> Text { @country.district(cell)?.name else "the sea" }
 
 // How many miles she had walked when a clue first came into view.
 pub fn first_seen(clue: Clue) -> Size {

@@ -22,3 +22,14 @@ pub fn stroll(tab: BrowserTab, moves: [Bearing]) {
     wait(1300ms)
   }
 }
+
+// The districts that aren't faded on the map.
+pub fn bright_districts(tab: BrowserTab) -> List<Text> {
+  names = tab.texts(css(".lettering:not(.faded) .name"))
+  expect tab.count(css(".district:not(.faded)")) == names.size
+  for name in names {
+    expect tab.count(css(".district:not(.faded)[aria-label={name}]")) == 1
+  }
+
+  names
+}

@@ -1,10 +1,25 @@
-.atlas { display: grid; gap: 0.5rem }
-header { display: flex; flex-wrap: wrap; align-items: center; justify-content: space-between; gap: 0 1rem }
+.atlas { display: grid; gap: 0.5rem; align-content: start }
+header, footer { display: flex; flex-wrap: wrap; align-items: center; justify-content: space-between; gap: 0.3rem 1rem }
 .plate { display: grid; gap: 0.5rem; padding: 0; margin: 0 }
 
 .legend { display: grid; grid-template-columns: repeat(4, minmax(0, 1fr)); gap: 0.4rem }
+.entry {
+  position: relative; display: grid; grid-template: auto 1fr / 100%; gap: 0.15rem; padding: 0.2rem 0 0; overflow: hidden;
+  border: 1px solid var(--rule); border-radius: 4px; background: #fffcf2; color: inherit; opacity: 1;
+}
+.entry:enabled:hover { border-color: var(--red-ink) }
+.entry[aria-pressed="true"] { border-color: var(--red-ink); box-shadow: 0 0 0 1px var(--red-ink) }
+.entry:enabled::before {
+  content: ""; position: absolute; top: 4px; left: 4px; width: 16px; height: 16px; border: 1px solid var(--faded-ink);
+  border-radius: 3px; background: #fffcf2; color: #fff; font-size: 12px; line-height: 14px; text-align: center;
+}
+.entry:enabled[aria-pressed="true"]::before { content: "✓"; border-color: var(--red-ink); background: var(--red-ink) }
 .caption {
   display: flex; align-items: center; justify-content: center; gap: 0.3em;
   padding: 0.2rem; background: var(--tint); font-size: 0.85rem; line-height: 1.1;
 }
 .caption svg { flex: none; width: 0.7em; fill: var(--ink) }
+
+/* The zoom buttons go under the map, where they can't hide a district. */
+.plate :global(.zoomable) { overflow: visible }
+.plate :global(.zoomable-buttons) { inset: calc(100% + 0.5rem) 0 auto auto }

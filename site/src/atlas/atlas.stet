@@ -1,14 +1,28 @@
 // The atlas: its plates, their legends and the map.
+import icons { Icon }
+import extra/zoomable { Zoomable }
 import widgets/tabs
 import ../game
 import ../rules/customs { Topic }
+import ../rules/grid { Cell }
 import ../scenery/sketch { Sketch }
 import ./map { CountryMap }
+import ./marks { Crosses, Pin }
 import ./plates { legend, symbols }
 
+// What a click on the map does.
+type Tool = pin | pencil
+
 var topic = Topic.roofs
+var tool = Tool.pin
+
+live unmarked = game.country.districts.filter(it => not game.day.rules_out(it)).map(it => it.cell)
 
 pub fn turn_to(plate: Topic) { @topic = plate }
+
+fn use_tool(cell: Cell) {
+  game.play(if @tool == :pin { :pin(cell) } else { :cross_out(cell) })
+}
 
 pub view Atlas() {
   <section class="atlas sheet" aria-label="Atlas">
@@ -21,26 +35,74 @@ pub view Atlas() {
         selected={@topic}
         on.select={@topic = value}
       >
-        view label(plate) { {plate.title} }
+        view label(plate) {
+          {plate.title}
+          if game.day.ticked.any(custom => custom.topic() == plate) { <Icon name={icons.check}/> }
+        }
       </tabs.Tabs>
     </header>
     <tabs.Panel id="plates" class="plate">
       <Legend/>
-      <CountryMap topic={@topic}/>
+      <Zoomable label="The map" most={4.0}>
+        <CountryMap topic={@topic} possible={@unmarked} on.choose={use_tool(value)}>
+          <Crosses/>
+          <Pin/>
+        </CountryMap>
+      </Zoomable>
     </tabs.Panel>
+    <Tools/>
   </section>
 }
 
 view Legend() {
   <div class="legend">
     for tint, history in legend(game.country, @topic) {
-      <div class="entry tint-{tint}">
+      <button
+        class="entry plain tint-{tint}"
+        aria-label={history.custom.label()}
+        aria-pressed={game.day.ticked.has(history.custom)}
+        disabled={game.day.is_over}
+        on.click={game.play(:tick(history.custom))}
+      >
         <Sketch sight={:custom(history.custom)}/>
         <span class="caption">
           <svg viewBox="-5 -5 10 10" aria-hidden="true"><path d={symbols[tint]}/></svg>
           {history.custom.label()}
         </span>
-      </div>
+      </button>
     }
   </div>
+}
+
+view Tools() {
+  <p class="tally" role="status">
+    if game.day.ticked.is_empty() and game.day.crossed_out.is_empty() {
+      "Tick what she saw where she woke, and the other districts fade."
+    } else {
+      <span>"Your marks leave {@unmarked.size} of {game.country.districts.size} districts."</span>
+      " "
+      <button class="link" on.click={game.play(:rub_out)}>"Rub them out"</button>
+    }
+  </p>
+  <footer>
+    <div class="segmented" role="group" aria-label="What a click on the map does">
+      <button aria-pressed={@tool == :pin} on.click={@tool = :pin}>
+        <Icon name={icons.pin}/>"Pin"
+      </button>
+      <button aria-pressed={@tool == :pencil} on.click={@tool = :pencil}>
+        <Icon name={icons.pencil}/>"Cross out"
+      </button>
+    </div>
+    <button
+      class="primary declare"
+      disabled={game.day.pin is none or game.step.running}
+      on.click={game.play(:declare)}
+    >
+      if game.day.pin is some(pin) {
+        "She woke in {game.name_of(pin)}"
+      } else {
+        "Pin a district to guess"
+      }
+    </button>
+  </footer>
 }

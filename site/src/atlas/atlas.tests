@@ -1,6 +1,6 @@
 import test_tabs { css, open_tab, role }
 import ../invention/country { invent }
-import ../looking { drawn_customs }
+import ../looking { bright_districts, drawn_customs }
 import ../rules/grid { Bearing }
 
 with test_tabs
@@ -34,4 +34,37 @@ test "the legend pictures the custom that it names" {
     expect drawn_customs(tab, ".entry.tint-{plates.tint(invent(7), history.custom)}")
       == [history.custom]
   }
+}
+
+test "ticks and crosses fade districts until they're rubbed out" {
+  tab = open_tab("/?country=7")
+  tab.click("Upswept eaves")
+  tab.click("Fences")
+  tab.click("Slanted poles")
+  expect bright_districts(tab) == ["Gileth", "Wyna", "Queneth"]
+
+  tab.click("Cross out")
+  tab.click("Wyna")
+  expect bright_districts(tab) == ["Gileth", "Queneth"]
+  expect tab.is_visible("Your marks leave 2 of 44 districts.")
+  expect tab.count(css(".cross")) == 1 and tab.count(css(".pin")) == 0
+
+  tab.click("Rub them out")
+  expect bright_districts(tab).size == 44 and tab.count(css(".cross")) == 0
+}
+
+test "the pin can be moved by pointer or keyboard, even when the map is zoomed" {
+  tab = open_tab("/?country=7")
+  expect not tab.bounding_box("Zoom in").overlaps(tab.bounding_box(css(".map")))
+  expect tab.is_disabled("Pin a district to guess")
+  tab.click("Wyna")
+  expect tab.is_enabled("She woke in Wyna")
+  tab.press_in("Ulia", "enter")
+  expect tab.is_enabled("She woke in Ulia") and tab.count(css(".pin")) == 1
+
+  tab.click("Zoom in")
+  tab.click("Melney")
+  expect tab.is_enabled("She woke in Melney")
+  tab.drag("Ummar", "Queneth")
+  expect tab.is_enabled("She woke in Melney")
 }

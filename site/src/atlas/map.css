@@ -13,6 +13,12 @@ text { text-anchor: middle; fill: var(--ink) }
 .rose text { stroke: none; font-size: 13px }
 
 .district { fill: var(--tint); stroke: #6b5a4a; stroke-width: 0.7; transition: fill 0.35s }
+.district.faded { fill: color-mix(in srgb, var(--tint) 30%, #f1ede3) }
+.district[tabindex="0"] { cursor: pointer }
+.district[tabindex="0"]:hover, .district:focus-visible { filter: brightness(0.9) saturate(1.5) }
+.district:focus { outline: none }
+.district:focus-visible { stroke: var(--red-ink); stroke-width: 4 }
+.lettering.faded { opacity: 0.55 }
 .symbol { fill: var(--ink); opacity: 0.75 }
 .birthplace { fill: var(--paper); stroke: var(--ink); stroke-width: 1.2 }
-.name { font-size: 12px }
+.name { font-size: 13px; stroke: #faf3e199; stroke-width: 2.5; stroke-linejoin: round; paint-order: stroke }

@@ -2,10 +2,12 @@
 import ../drawing { moved_to }
 import ../game
 import ../rules/customs { Topic }
+import ../rules/grid { Cell }
 import ./chart { height, width }
 import ./plates { legend, symbols, tint }
 
-pub view CountryMap(topic: Topic) {
+// Districts that aren't `possible` are faded, and the children are drawn over everything.
+pub view CountryMap(topic: Topic, possible: [Cell], on.choose: Cell, children: view()) {
   <svg
     class="map"
     viewBox="0 0 {width} {height}"
@@ -17,15 +19,22 @@ pub view CountryMap(topic: Topic) {
       custom = district.custom(topic)
       <path
         class="district tint-{tint(game.country, custom)}"
+        class.faded={not possible.has(district.cell)}
         d={game.chart.regions[i].outline}
+        role="button"
+        tabindex={if game.day.is_over { -1 } else { 0 }}
         aria-label={district.name}
+        on.click={on.choose(district.cell)}
+        on.keydown.enter={on.choose(district.cell)}
+        on.keydown.space.prevent={on.choose(district.cell)}
       >
         <title>"{district.name}: {custom.label()}"</title>
       </path>
     }
     <g class="overprint" aria-hidden="true">
       <Terrain/>
-      <Lettering topic={topic}/>
+      <Lettering topic={topic} possible={possible}/>
+      children()
     </g>
   </svg>
 }
@@ -60,14 +69,18 @@ view Terrain() {
   }
 }
 
-view Lettering(topic: Topic) {
+view Lettering(topic: Topic, possible: [Cell]) {
   live birthplaces = legend(game.country, topic).map(history => history.birthplace)
 
   for i, district in game.country.districts {
-    <g transform={moved_to(game.chart.regions[i].center)}>
+    <g
+      class="lettering"
+      class.faded={not possible.has(district.cell)}
+      transform={moved_to(game.chart.regions[i].center)}
+    >
       if @birthplaces.has(district.cell) { <circle class="birthplace" r="7.5"/> }
       <path class="symbol" d={symbols[tint(game.country, district.custom(topic))]}/>
-      <text class="name" y="18">{district.name}</text>
+      <text class="name" y="17">{district.name}</text>
     </g>
   }
 }

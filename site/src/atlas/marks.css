@@ -1,0 +1,7 @@
+path { fill: none; stroke: var(--ink); stroke-width: 2; stroke-linecap: round; stroke-linejoin: round }
+.cross { opacity: 0.55 }
+
+.pin { fill: #c9301d; filter: drop-shadow(2px 2px 1px #0006); animation: stick 0.2s ease-in }
+.glint { fill: #fff9 }
+
+@keyframes stick { from { translate: 6px -22px; opacity: 0 } }
