@@ -1,8 +1,17 @@
 import ./atlas/atlas { Atlas }
 import ./game
 import ./notebook { Notebook }
+import ./review/replay
+import ./review/review { Review }
 import ./road { Road }
 import ./scenery/rows { Tiles }
+
+// The review takes her back to where she first saw each clue.
+live mile = if game.day.is_over {
+  game.first_seen(replay.current.clue)
+} else {
+  game.scenes.size - 1
+}
 
 view Page() {
   <div class="desk light">
@@ -10,7 +19,10 @@ view Page() {
       <h1>"Somewhere in the Provinces"</h1>
     </header>
     <main>
-      <div class="outdoors"><Road mile={game.scenes.size - 1}/><Notebook/></div>
+      <div class="outdoors">
+        <Road mile={@mile}/>
+        if game.day.is_over { <Review/> } else { <Notebook/> }
+      </div>
       <Atlas/>
     </main>
     <Tiles/>

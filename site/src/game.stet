@@ -22,8 +22,6 @@ pub live start = @starts[0]
 pub live scenes = walk(@country, @start.home, @day.moves)
 pub live open_ways = Bearing.all.filter(bearing => @day.can_step(bearing, @country, @start.home))
 
-pub fn name_of(cell: Cell) -> Text { @country.district(cell)?.name else "the sea" }
-
 // How many miles she had walked when a clue first came into view.
 pub fn first_seen(clue: Clue) -> Size {
   @scenes.find_where(scene => shows(scene, clue)) else panic("a clue was noted without being seen")

@@ -33,3 +33,8 @@ pub fn bright_districts(tab: BrowserTab) -> List<Text> {
 
   names
 }
+
+pub fn guess(tab: BrowserTab, district: Str) {
+  tab.click(district)
+  tab.click("She woke in {district}")
+}

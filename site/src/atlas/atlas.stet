@@ -3,11 +3,13 @@ import icons { Icon }
 import extra/zoomable { Zoomable }
 import widgets/tabs
 import ../game
-import ../rules/customs { Topic }
+import ../review/replay
+import ../review/review { Outcome }
+import ../rules/customs { Custom, Topic }
 import ../rules/grid { Cell }
 import ../scenery/sketch { Sketch }
 import ./map { CountryMap }
-import ./marks { Crosses, Pin }
+import ./marks { Answer, Crosses, Pin }
 import ./plates { legend, symbols }
 
 // What a click on the map does.
@@ -33,25 +35,44 @@ pub view Atlas() {
         aria-label="Plates"
         items={Topic.all}
         selected={@topic}
-        on.select={@topic = value}
+        on.select={
+          replay.pause()
+          @topic = value
+        }
       >
         view label(plate) {
           {plate.title}
-          if game.day.ticked.any(custom => custom.topic() == plate) { <Icon name={icons.check}/> }
+          if not game.day.is_over and game.day.ticked.any(custom => custom.topic() == plate) {
+            <Icon name={icons.check}/>
+          }
         }
       </tabs.Tabs>
     </header>
     <tabs.Panel id="plates" class="plate">
       <Legend/>
       <Zoomable label="The map" most={4.0}>
-        <CountryMap topic={@topic} possible={@unmarked} on.choose={use_tool(value)}>
-          <Crosses/>
+        <CountryMap
+          topic={@topic}
+          possible={if game.day.is_over { replay.current.remaining } else { @unmarked }}
+          on.choose={use_tool(value)}
+        >
+          if game.day.is_over {
+            <Crosses cells={replay.ruled_out}/>
+            <Answer/>
+          } else {
+            <Crosses cells={game.day.crossed_out}/>
+          }
           <Pin/>
         </CountryMap>
       </Zoomable>
     </tabs.Panel>
-    <Tools/>
+    if game.day.is_over { <Outcome/> } else { <Tools/> }
   </section>
+}
+
+fn is_highlighted(custom: Custom) -> Bool {
+  if game.day.is_over { return replay.current.clue.sight == :custom(custom) }
+  game.day.ticked.has(custom)
 }
 
 view Legend() {
@@ -60,7 +81,7 @@ view Legend() {
       <button
         class="entry plain tint-{tint}"
         aria-label={history.custom.label()}
-        aria-pressed={game.day.ticked.has(history.custom)}
+        aria-pressed={is_highlighted(history.custom)}
         disabled={game.day.is_over}
         on.click={game.play(:tick(history.custom))}
       >
@@ -99,7 +120,7 @@ view Tools() {
       on.click={game.play(:declare)}
     >
       if game.day.pin is some(pin) {
-        "She woke in {game.name_of(pin)}"
+        "She woke in {game.country.name_of(pin)}"
       } else {
         "Pin a district to guess"
       }

@@ -5,6 +5,7 @@ import extra/perlin
 import ../drawing { Point, line_through, point }
 import ../rules/grid { Bearing, Cell }
 import ../rules/records { Border, Country }
+import ../rules/scenes { Spot }
 
 pub const width = 710
 pub const height = 580
@@ -21,10 +22,6 @@ pub data Chart {
   rivers: List<Text>,
   peaks: List<Point>,
   compass_rose: Point,
-}
-
-pub fn Chart.center(self, cell: Cell) -> Point? {
-  @regions.first_where(it => it.cell == cell)?.center
 }
 
 // The regions are in the same order as the country's districts.
@@ -56,8 +53,17 @@ fn emptiest_corner(regions: [Region]) -> Point {
     else panic("there are four corners")
 }
 
+pub fn locate(country: Country, home: Cell, spot: Spot) -> Point {
+  cell = home.plus(spot.offset)
+  match spot.stretch {
+    :crossroads => warp(country, middle(country, cell))
+    :lane(side) => along_lane(country, cell, side, 1.0)
+    :border(side) => along_lane(country, cell, side, 2.0)
+  }
+}
+
 // The place on the map that's a number of miles along the lane from a district's crossroads.
-pub fn along_lane(country: Country, cell: Cell, side: Bearing, miles: F64) -> Point {
+fn along_lane(country: Country, cell: Cell, side: Bearing, miles: F64) -> Point {
   warp(country, middle(country, cell).mix(on_border(country, cell, side, 0.5), miles / 2.0))
 }
 

@@ -1,15 +1,28 @@
 // What's drawn on the map by hand.
-import ../drawing { moved_to }
+import ../drawing { line_through, moved_to }
 import ../game
+import ../rules/grid { Cell }
+import ./chart { locate }
 
-pub view Crosses() {
-  for region in game.chart.regions if game.day.crossed_out.has(region.cell) {
+pub view Crosses(cells: [Cell]) {
+  for region in game.chart.regions if cells.has(region.cell) {
     <path
       class="cross"
       transform={moved_to(region.center)}
       d="M-15 -13Q0 -2 14 17M15 -14Q-2 0 -14 16"
     />
   }
+}
+
+// Where she really woke, and the way that she went.
+pub view Answer() {
+  live route = game.scenes.map(scene => locate(game.country, game.start.home, scene.spot))
+
+  for region in game.chart.regions if region.cell == game.start.home {
+    <path class="home" d={region.outline}/>
+  }
+  <path class="footsteps" d={line_through(@route)}/>
+  <g transform={moved_to(@route[0])}><path class="flag" d="M0 0V-32L-21 -24L0 -16"/></g>
 }
 
 pub view Pin() {

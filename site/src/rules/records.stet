@@ -63,3 +63,5 @@ pub fn Country.district(self, cell: Cell) -> read District? {
 }
 
 pub fn Country.cells(self) -> List<Cell> { @districts.map(district => district.cell) }
+
+pub fn Country.name_of(self, cell: Cell) -> Text { @district(cell)?.name else "the sea" }

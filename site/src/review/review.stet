@@ -1,0 +1,68 @@
+// After the guess: how each thing that she saw narrowed the map.
+import ../game
+import ../rules/clues { Deduction }
+import ../scenery/sketch { Sketch }
+import ../wording { sight_label, whereabouts }
+import ./findings { effect_of_clue, judgment, shortest_way }
+import ./replay
+
+pub view Review() {
+  <section class="review sheet" aria-label="Review">
+    <h2>"How each clue narrowed the map"</h2>
+    <ol>
+      for index, deduction in replay.deductions key index {
+        <li><ClueCard index={index} deduction={deduction}/></li>
+      }
+    </ol>
+    if game.day.pin is some(pin) {
+      <p class="judgment">
+        "{judgment(game.country, replay.deductions, pin)} {shortest_way(game.start.telling_walk)}"
+      </p>
+    }
+  </section>
+}
+
+view ClueCard(index: Size, deduction: Deduction) {
+  live clue = deduction.clue
+  live before = replay.left_before(index).size
+  live after = deduction.remaining.size
+  live all = game.country.districts.size
+
+  <button
+    class="clue plain"
+    aria-pressed={index == replay.position}
+    on.click={replay.pause_at(index)}
+  >
+    <Sketch sight={@clue.sight} village_stem={game.scenes[game.first_seen(@clue)].village_stem}/>
+    <span class="what">"{index + 1}. {sight_label(@clue.sight)}"</span>
+    <small>{whereabouts(@clue.offset)}</small>
+    <svg class="bar" viewBox="0 0 {@all} 3" aria-hidden="true">
+      <rect class="before" width={@before} height="3"/>
+      <rect class="after" width={@after} height="3"/>
+    </svg>
+    <b class="count">"{@before} → {@after}"</b>
+  </button>
+}
+
+// This goes under the map, and says what the map is showing.
+pub view Outcome() {
+  live clue = replay.current.clue
+  live home = game.country.name_of(game.start.home)
+
+  <p class="tally" role="status">
+    <b>"{whereabouts(@clue.offset)}: {sight_label(@clue.sight).lower_ascii()}. "</b>
+    {effect_of_clue(game.country, replay.left_before(replay.position), replay.current.remaining)}
+  </p>
+  <footer>
+    <p class="verdict" tabindex="-1" autofocus>
+      <strong>
+        match game.day.verdict(game.start.home) {
+          :found => "Yes! She woke in {@home}."
+          :next_door => "Next door! She woke in {@home}."
+          :lost => "No, she woke in {@home}."
+        }
+      </strong>
+      " {game.day.points(game.start.home)} points"
+    </p>
+  </footer>
+}

@@ -1,0 +1,58 @@
+import test_tabs { BrowserTab, css, open_tab, wait }
+import ../looking { bright_districts, drawn_customs, guess, stroll }
+
+with test_tabs
+
+// In country 7, she first wakes in Kireth. The answers here were read off the atlas by hand.
+const slanted_poles: List<Text> = [
+  "Kireth", "Ulia", "Noris", "Tardal", "Gileth", "Yardal", "Wyna", "Queneth",
+]
+
+fn after_walking_north(pin: Str) -> BrowserTab {
+  tab = open_tab("/?country=7")
+  stroll(tab, [:north, :north])
+  guess(tab, pin)
+  tab
+}
+
+test "the review goes through just what she saw, and narrows the map each time" {
+  tab = after_walking_north("Ulia")
+  expect tab.texts(css(".clue .what"))
+    == ["1. Slanted poles", "2. Mansards", "3. A river to the north"]
+  expect tab.texts(css(".clue .count")) == ["44 → 8", "8 → 5", "5 → 2"]
+  expect tab.attribute(css("li:nth-child(2) .after"), "width") == "5"
+  expect bright_districts(tab) == slanted_poles
+
+  wait(3s)
+  expect bright_districts(tab) == ["Kireth", "Ulia", "Noris", "Tardal", "Yardal"]
+  expect tab.count(css(".cross")) == 3
+  expect tab.texts(css(".tally"))
+    == ["Where she woke: mansards. That rules out 3 districts, and leaves 5."]
+
+  wait(1m)
+  expect bright_districts(tab) == ["Kireth", "Ulia"]
+  expect tab.texts(css(".verdict")) == ["Next door! She woke in Kireth. 25 points"]
+  expect tab.has_text(css(".judgment"), "The shortest walk that settles it: south.")
+}
+
+test "picking a clue stops there, and shows where she saw it" {
+  tab = after_walking_north("Kireth")
+  tab.click(css("li:nth-child(2) .clue"))
+  wait(1m)
+  expect bright_districts(tab).size == 5
+  expect drawn_customs(tab, ".here") == [:roof(:mansard)]
+  expect tab.texts(css("[role=tab][aria-selected=true]")) == ["Roofs"]
+}
+
+test "a wrong tick isn't a clue, and the answer shows only once the guess is final" {
+  tab = open_tab("/?country=7")
+  tab.click("Round thatch")
+  expect tab.count(css(".home")) == 0
+  guess(tab, "Joris")
+  expect tab.count(css(".home")) == 1 and bright_districts(tab) == slanted_poles
+  expect tab.attribute(css(".home"), "d") == tab.attribute("Kireth", "d")
+
+  tab.click("Kireth")
+  expect tab.texts(css(".verdict")) == ["No, she woke in Kireth. 0 points"]
+  expect tab.count(css(".walk:enabled")) == 0
+}
