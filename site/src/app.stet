@@ -17,6 +17,7 @@ view Page() {
   <div class="desk light">
     <header class="masthead">
       <h1>"Somewhere in the Provinces"</h1>
+      <button class="ghost" on.click={game.visit_new_country()}>"New country"</button>
     </header>
     <main>
       <div class="outdoors">

@@ -1,33 +1,65 @@
-// The state of the game.
+// The state of the game. The address says which country it's in, and the journal how far it has
+// got.
 import router
+import storage
 import ./atlas/chart { survey }
 import ./invention/country { invent }
 import ./rules/clues { Clue, shows }
-import ./rules/day { Act, Day }
-import ./rules/grid { Bearing, Cell }
+import ./rules/day { Act }
+import ./rules/grid { Bearing }
 import ./rules/scenes { walk }
 import ./rules/starts { choose_starts }
+import ./rules/tour { CountryNumber, Journal, largest_number }
 
 const step_time = 1200ms  // This matches --step-time in style.css.
 
-live number = router.query("country")?.to_int() else 1
+live journal = storage.slot("journal", Journal {})
 
+// This is the country for an address that doesn't name one.
+var usual_number = @journal.value.tours.last()?.country else any_number()
+
+pub live number = CountryNumber.of(router.query("country")?.to_int() else 0) else @usual_number
 pub live country = invent(@number)
 pub live chart = survey(@country)
-live starts = choose_starts(@country)
+pub live starts = choose_starts(@country)
 
-pub var day = Day()
-
-pub live start = @starts[0]
+pub live tour = @journal.value.tour(@number)
+pub live morning = min(@tour.past.size, @starts.size - 1)
+pub live day = @tour.today
+pub live start = @starts[@morning]
 pub live scenes = walk(@country, @start.home, @day.moves)
 pub live open_ways = Bearing.all.filter(bearing => @day.can_step(bearing, @country, @start.home))
+
+// So that the address can always be shared or bookmarked.
+task name_the_country { router.replace("?country={@number}") }
+
+fn any_number() -> CountryNumber { 1 + Random.below(largest_number) }
+
+pub fn visit_new_country() { router.push("?country={any_number()}") }
 
 // How many miles she had walked when a clue first came into view.
 pub fn first_seen(clue: Clue) -> Size {
   @scenes.find_where(scene => shows(scene, clue)) else panic("a clue was noted without being seen")
 }
 
-pub fn play(act: Act) { @day.apply(act, @country, @start.home) }
+// This works on the newest saved tour, which another tab may have changed.
+pub fn play(act: Act) {
+  (visited, records, home) = (@number, @country, @start.home)
+  @journal.change(it => {
+    var changed = it.tour(visited)
+    changed.today.apply(act, records, home)
+    it.record(changed)
+  })
+}
+
+pub fn next_morning() {
+  (visited, mornings) = (@number, @starts.size)
+  @journal.change(it => {
+    var changed = it.tour(visited)
+    changed.sleep(mornings)
+    it.record(changed)
+  })
+}
 
 // One mile has to end before the next begins, so that no scene goes by unseen.
 pub action step(bearing: Bearing) {

@@ -37,4 +37,5 @@ pub fn bright_districts(tab: BrowserTab) -> List<Text> {
 pub fn guess(tab: BrowserTab, district: Str) {
   tab.click(district)
   tab.click("She woke in {district}")
+  wait(1s)
 }

@@ -20,6 +20,12 @@ var tool = Tool.pin
 
 live unmarked = game.country.districts.filter(it => not game.day.rules_out(it)).map(it => it.cell)
 
+task pick_up_the_pin {
+  restart on game.number, game.morning
+
+  @tool = :pin
+}
+
 pub fn turn_to(plate: Topic) { @topic = plate }
 
 fn use_tool(cell: Cell) {

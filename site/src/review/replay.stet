@@ -33,6 +33,7 @@ fn show(index: Size) {
 
 task play_through {
   run while game.day.is_over
+  restart on game.number, game.morning
 
   @is_paused = false
   for index in 0..@deductions.size {

@@ -64,5 +64,22 @@ pub view Outcome() {
       </strong>
       " {game.day.points(game.start.home)} points"
     </p>
+    <GoOn/>
   </footer>
+}
+
+// This appears where the button for guessing was, so it waits out the rest of a double click.
+view GoOn() {
+  var is_ready = false
+
+  task get_ready {
+    await sleep(700ms)
+    @is_ready = true
+  }
+
+  if game.morning + 1 < game.starts.size {
+    <button class="primary" disabled={not @is_ready} on.click={game.next_morning()}>
+      "Next morning"
+    </button>
+  }
 }

@@ -1,0 +1,91 @@
+import test_tabs { css, open_tab, wait }
+import ./looking { bright_districts, guess, stroll }
+
+with test_tabs
+
+test "a reload keeps her place, her marks and her pin" {
+  tab = open_tab("/?country=7")
+  stroll(tab, [:north, :north])
+  tab.click("Mansards")
+  tab.click("Ulia")
+  before = tab.screen()
+  tab.reload()
+  expect tab.screen() == before and tab.is_visible("10 miles before dark")
+  expect tab.is_enabled("She woke in Ulia") and bright_districts(tab).size == 9
+}
+
+test "the next morning starts with a clean notebook and atlas, and the pin in hand" {
+  tab = open_tab("/?country=7")
+  stroll(tab, [:south])
+  tab.click("Mansards")
+  tab.click("Kireth")
+  tab.click("Cross out")
+  tab.click("She woke in Kireth")
+  tab.click("Next morning")
+  wait(10s)
+  expect tab.count(css(".note")) == 1 and bright_districts(tab).size == 44
+  expect tab.is_visible("12 miles before dark") and tab.count(css(".home")) == 0
+
+  guess(tab, "Halney")
+  expect tab.texts(css(".verdict")) == ["Yes! She woke in Halney. 100 points"]
+}
+
+test "a new country leaves the old tour to come back to" {
+  tab = open_tab("/?country=7")
+  stroll(tab, [:south])
+  tab.click("New country")
+  expect tab.address() != "/?country=7" and tab.is_visible("12 miles before dark")
+  tab.back()
+  expect tab.is_visible("Atlas of Cardmark") and tab.is_visible("11 miles before dark")
+}
+
+test "an address that names no real country goes on with the latest tour" {
+  tab = open_tab("/?country=7")
+  tab.click("Mansards")
+  tab.visit(each("/", "/?country=narnia", "/?country=9223372036854775807"))
+  expect tab.address() == "/?country=7"
+}
+
+test "two tabs share one walk, and one guess" {
+  (first, second) = (open_tab("/?country=7"), open_tab("/?country=7"))
+  first.click("Walk north")
+  second.click("Walk north")
+  wait(2s)
+  expect first.is_visible("10 miles before dark") and second.is_visible("10 miles before dark")
+
+  guess(first, "Joris")
+  second.press_in("Kireth", "enter")
+  expect second.texts(css(".verdict")) == ["No, she woke in Kireth. 0 points"]
+}
+
+test "a damaged journal doesn't stop the game" {
+  tab = open_tab("/?country=7")
+  tab.store(
+    :local,
+    "journal",
+    each("not json", `{"tours":[{"country":7,"today":{"is_over":true}}]}`),
+  )
+  tab.reload()
+  stroll(tab, [:east])
+  expect tab.is_visible("11 miles before dark")
+}
+
+test "she can still walk when nothing can be saved" {
+  tab = open_tab("/?country=7")
+  tab.set_storage_full(true)
+  stroll(tab, [:east, :east])
+  expect tab.is_visible("10 miles before dark")
+}
+
+test "a double click on the guess doesn't skip the review" {
+  tab = open_tab("/?country=7")
+  tab.click("Kireth")
+  tab.point_at("She woke in Kireth", 100.0, 15.0)
+  for _ in 0..2 {
+    tab.pointer_down()
+    tab.pointer_up()
+    wait(150ms)
+  }
+
+  expect tab.count(css(".verdict")) == 1
+}
