@@ -18,6 +18,7 @@
 }
 
 html, body { background: var(--cloth) }
+dialog { background: var(--paper); color: var(--ink) }
 h2 { margin: 0; font-size: 1.2rem; font-style: italic; font-weight: 600 }
 
 .tint-0 { --tint: #f0cd78 }
@@ -31,9 +32,12 @@ h2 { margin: 0; font-size: 1.2rem; font-style: italic; font-weight: 600 }
 .tally { min-height: 2.4rem; margin: 0 7.2rem 0 0; font-size: 0.95rem; line-height: 1.25 }
 
 /* The width follows the window's height, so that the road and the whole atlas show at once. */
-.desk { max-width: max(64rem, 168dvh); margin: 0 auto; padding: 0 1rem 1rem; background: none; color: var(--ink) }
+.desk { max-width: clamp(64rem, 270dvh - 46rem, 110rem); margin: 0 auto; padding: 0 1rem 1rem; background: none; color: var(--ink) }
 .masthead { display: flex; flex-wrap: wrap; align-items: center; gap: 0.2rem 1.2rem; padding: 0.55rem 0; color: var(--paper) }
 .masthead h1 { margin: 0; font-size: 1.55rem; font-style: italic; font-weight: 400 }
+.errands { display: flex; margin: 0 -0.6rem }
+.errands button { padding-inline: 0.6rem; color: inherit }
+.errands button:hover { background: #fff2 }
 main { display: grid; grid-template-columns: minmax(0, 55fr) minmax(0, 45fr); gap: 1rem; }
 .outdoors { display: grid; grid-template-columns: minmax(0, 1fr); grid-template-rows: auto 1fr; gap: 1rem }
 

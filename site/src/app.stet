@@ -1,5 +1,8 @@
+import icons { Icon }
+import widgets/toasts
 import ./atlas/atlas { Atlas }
 import ./game
+import ./ledger { Ledger, Progress }
 import ./notebook { Notebook }
 import ./review/replay
 import ./review/review { Review }
@@ -17,7 +20,15 @@ view Page() {
   <div class="desk light">
     <header class="masthead">
       <h1>"Somewhere in the Provinces"</h1>
-      <button class="ghost" on.click={game.visit_new_country()}>"New country"</button>
+      <Progress/>
+      <div class="errands">
+        <button class="ghost" on.click={ledger.copy_link()}>
+          <Icon name={icons.link}/>"Share"
+        </button>
+        <button class="ghost" on.click={game.visit_new_country()}>
+          <Icon name={icons.map}/>"New country"
+        </button>
+      </div>
     </header>
     <main>
       <div class="outdoors">
@@ -26,6 +37,8 @@ view Page() {
       </div>
       <Atlas/>
     </main>
+    <Ledger/>
+    <toasts.ToastList/>
     <Tiles/>
   </div>
 }

@@ -37,6 +37,9 @@ fn any_number() -> CountryNumber { 1 + Random.below(largest_number) }
 
 pub fn visit_new_country() { router.push("?country={any_number()}") }
 
+// Trees and sheep are placed by the morning, and not by the district, so they give nothing away.
+pub fn scenery_seed(on_morning: Int) -> Int { @number * @starts.size + on_morning }
+
 // How many miles she had walked when a clue first came into view.
 pub fn first_seen(clue: Clue) -> Size {
   @scenes.find_where(scene => shows(scene, clue)) else panic("a clue was noted without being seen")

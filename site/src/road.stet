@@ -44,7 +44,7 @@ view Picture(mile: Size) {
     for i, scene in game.scenes key i {
       if i == mile or (i == mile - 1 and game.step.running) {
         <div class="layer scene" class.here={i == mile} class.behind={i < mile}>
-          <Landscape scene={scene} seed={game.country.number}/>
+          <Landscape scene={scene} seed={game.scenery_seed(game.morning)}/>
         </div>
       }
     }

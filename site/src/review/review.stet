@@ -1,5 +1,6 @@
 // After the guess: how each thing that she saw narrowed the map.
 import ../game
+import ../ledger
 import ../rules/clues { Deduction }
 import ../scenery/sketch { Sketch }
 import ../wording { sight_label, whereabouts }
@@ -80,6 +81,10 @@ view GoOn() {
   if game.morning + 1 < game.starts.size {
     <button class="primary" disabled={not @is_ready} on.click={game.next_morning()}>
       "Next morning"
+    </button>
+  } else {
+    <button class="primary" disabled={not @is_ready} on.click={ledger.open()}>
+      "See the tour"
     </button>
   }
 }
