@@ -20,6 +20,8 @@ header, footer { display: flex; flex-wrap: wrap; align-items: center; justify-co
 }
 .caption svg { flex: none; width: 0.7em; fill: var(--ink) }
 
+.marked-map { position: relative }
+
 /* The zoom buttons go under the map, where they can't hide a district. */
 .plate :global(.zoomable) { overflow: visible }
 .plate :global(.zoomable-buttons) { inset: calc(100% + 0.5rem) 0 auto auto }

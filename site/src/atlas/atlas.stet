@@ -8,6 +8,7 @@ import ../review/review { Outcome }
 import ../rules/customs { Custom, Topic }
 import ../rules/grid { Cell }
 import ../scenery/sketch { Sketch }
+import ./chronicle { ChronicleButton }
 import ./map { CountryMap }
 import ./marks { Answer, Crosses, Pin }
 import ./plates { legend, symbols }
@@ -56,24 +57,35 @@ pub view Atlas() {
     </header>
     <tabs.Panel id="plates" class="plate">
       <Legend/>
-      <Zoomable label="The map" most={4.0}>
-        <CountryMap
-          topic={@topic}
-          possible={if game.day.is_over { replay.current.remaining } else { @unmarked }}
-          on.choose={use_tool(value)}
-        >
-          if game.day.is_over {
-            <Crosses cells={replay.ruled_out}/>
-            <Answer/>
-          } else {
-            <Crosses cells={game.day.crossed_out}/>
-          }
-          <Pin/>
-        </CountryMap>
-      </Zoomable>
+      <MarkedMap/>
     </tabs.Panel>
     if game.day.is_over { <Outcome/> } else { <Tools/> }
   </section>
+}
+
+view MarkedMap() {
+  live possible = if chronicle.play.running {
+    game.country.cells()
+  } else if game.day.is_over {
+    replay.current.remaining
+  } else {
+    @unmarked
+  }
+
+  <div class="marked-map">
+    <Zoomable label="The map" most={4.0}>
+      <CountryMap topic={@topic} possible={@possible} on.choose={use_tool(value)}>
+        if game.day.is_over {
+          <Crosses cells={replay.ruled_out}/>
+          <Answer/>
+        } else {
+          <Crosses cells={game.day.crossed_out}/>
+        }
+        <Pin/>
+      </CountryMap>
+    </Zoomable>
+    <ChronicleButton topic={@topic} on.start={replay.pause()}/>
+  </div>
 }
 
 fn is_highlighted(custom: Custom) -> Bool {

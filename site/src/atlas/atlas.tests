@@ -1,4 +1,4 @@
-import test_tabs { css, open_tab, role }
+import test_tabs { css, open_tab, role, wait }
 import ../invention/country { invent }
 import ../looking { bright_districts, drawn_customs }
 import ../rules/grid { Bearing }
@@ -67,4 +67,19 @@ test "the pin can be moved by pointer or keyboard, even when the map is zoomed" 
   expect tab.is_enabled("She woke in Melney")
   tab.drag("Ummar", "Queneth")
   expect tab.is_enabled("She woke in Melney")
+}
+
+test "customs spread from their birthplaces, and cross open country before a river" {
+  tab = open_tab("/?country=7")
+  tab.click("Watch them spread")
+  expect tab.is_visible("Year 0") and tab.count(css(".unreached")) == 40
+  expect tab.texts(css(".lettering:has(.birthplace)")) == ["Halney", "Valeth", "Salney", "Kelia"]
+
+  // Garis and Ulia both border Halney, but Ulia is over the river.
+  wait(800ms)
+  expect tab.is_visible("Year 10") and tab.count(css(".unreached[aria-label=Garis]")) == 0
+  expect tab.count(css(".unreached[aria-label=Ulia]")) == 1
+
+  tab.click("Crops")
+  expect tab.is_visible("Watch them spread") and tab.count(css(".unreached")) == 0
 }

@@ -46,11 +46,12 @@ pub fn survey(country: Country) -> Chart {
   }
 }
 
+// The top left corner is kept for a button.
 fn emptiest_corner(regions: [Region]) -> Point {
   (right, bottom) = (F64(width) - 36.0, F64(height) - 36.0)
-  corners = [point(36.0, 50.0), point(right, 50.0), point(36.0, bottom), point(right, bottom)]
+  corners = [point(right, 50.0), point(36.0, bottom), point(right, bottom)]
   corners.max_by(corner => regions.map(it => (it.center - corner).length()).min() else 0.0)
-    else panic("there are four corners")
+    else panic("there are three to choose from")
 }
 
 pub fn locate(country: Country, home: Cell, spot: Spot) -> Point {

@@ -14,6 +14,7 @@ text { text-anchor: middle; fill: var(--ink) }
 
 .district { fill: var(--tint); stroke: #6b5a4a; stroke-width: 0.7; transition: fill 0.35s }
 .district.faded { fill: color-mix(in srgb, var(--tint) 30%, #f1ede3) }
+.district.unreached { fill: var(--paper) }
 .district[tabindex="0"] { cursor: pointer }
 .district[tabindex="0"]:hover, .district:focus-visible { filter: brightness(0.9) saturate(1.5) }
 .district:focus { outline: none }

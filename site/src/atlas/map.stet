@@ -4,6 +4,7 @@ import ../game
 import ../rules/customs { Topic }
 import ../rules/grid { Cell }
 import ./chart { height, width }
+import ./chronicle { is_unreached }
 import ./plates { legend, symbols, tint }
 
 // Districts that aren't `possible` are faded, and the children are drawn over everything.
@@ -20,6 +21,7 @@ pub view CountryMap(topic: Topic, possible: [Cell], on.choose: Cell, children: v
       <path
         class="district tint-{tint(game.country, custom)}"
         class.faded={not possible.has(district.cell)}
+        class.unreached={is_unreached(topic, district.cell)}
         d={game.chart.regions[i].outline}
         role="button"
         tabindex={if game.day.is_over { -1 } else { 0 }}
