@@ -2,6 +2,7 @@ import icons { Icon }
 import widgets/toasts
 import ./atlas/atlas { Atlas }
 import ./game
+import ./help { Help }
 import ./ledger { Ledger, Progress }
 import ./notebook { Notebook }
 import ./review/replay
@@ -17,19 +18,8 @@ live mile = if game.day.is_over {
 }
 
 view Page() {
-  <div class="desk light">
-    <header class="masthead">
-      <h1>"Somewhere in the Provinces"</h1>
-      <Progress/>
-      <div class="errands">
-        <button class="ghost" on.click={ledger.copy_link()}>
-          <Icon name={icons.link}/>"Share"
-        </button>
-        <button class="ghost" on.click={game.visit_new_country()}>
-          <Icon name={icons.map}/>"New country"
-        </button>
-      </div>
-    </header>
+  <div class="desk light" on.keydown={help.handle_key(event)}>
+    <Masthead/>
     <main>
       <div class="outdoors">
         <Road mile={@mile}/>
@@ -41,4 +31,23 @@ view Page() {
     <toasts.ToastList/>
     <Tiles/>
   </div>
+}
+
+view Masthead() {
+  var shows_help = false
+
+  <header class="masthead">
+    <h1>"Somewhere in the Provinces"</h1>
+    <Progress/>
+    <div class="errands">
+      <button class="ghost" on.click={@shows_help = true}>
+        <Icon name={icons.book_open}/>"How to play"
+      </button>
+      <button class="ghost" on.click={ledger.copy_link()}><Icon name={icons.link}/>"Share"</button>
+      <button class="ghost" on.click={game.visit_new_country()}>
+        <Icon name={icons.map}/>"New country"
+      </button>
+    </div>
+  </header>
+  if @shows_help { <Help on.close={@shows_help = false}/> }
 }

@@ -29,6 +29,12 @@ task pick_up_the_pin {
 
 pub fn turn_to(plate: Topic) { @topic = plate }
 
+// The player's own choice of plate also stops the review from turning the pages.
+pub fn pick_plate(plate: Topic) {
+  replay.pause()
+  turn_to(plate)
+}
+
 fn use_tool(cell: Cell) {
   game.play(if @tool == :pin { :pin(cell) } else { :cross_out(cell) })
 }
@@ -42,10 +48,7 @@ pub view Atlas() {
         aria-label="Plates"
         items={Topic.all}
         selected={@topic}
-        on.select={
-          replay.pause()
-          @topic = value
-        }
+        on.select={pick_plate(value)}
       >
         view label(plate) {
           {plate.title}

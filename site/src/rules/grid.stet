@@ -2,11 +2,11 @@
 // each point of the compass, and "the next district east" always means one place.
 import json { Json }
 
-pub table Bearing | across: Int | down: Int | letter: Str {
-  north           | 0           | -1        | "N"
-  east            | 1           | 0         | "E"
-  south           | 0           | 1         | "S"
-  west            | -1          | 0         | "W"
+pub table Bearing | across: Int | down: Int {
+  north           | 0           | -1
+  east            | 1           | 0
+  south           | 0           | 1
+  west            | -1          | 0
 }
 
 pub Bearing is Json

@@ -1,0 +1,61 @@
+// How to play, and the keys.
+import widgets/dialog
+import widgets/shortcuts { Command }
+import ./atlas/atlas
+import ./game
+import ./rules/customs { Topic }
+import ./rules/day { daylight, full_marks, next_door_points, points_per_extra_mile }
+import ./rules/grid { Bearing }
+import ./rules/starts { short_walk }
+
+type Shortcut = walk(Bearing) | plate(Topic)
+
+const commands: List<Command<Shortcut>> = [
+  Command { id: :walk(:north), label: "Walk north", keys: "n" },
+  Command { id: :walk(:east), label: "Walk east", keys: "e" },
+  Command { id: :walk(:south), label: "Walk south", keys: "s" },
+  Command { id: :walk(:west), label: "Walk west", keys: "w" },
+  Command { id: :plate(:roofs), label: "Turn to roofs", keys: "1" },
+  Command { id: :plate(:crops), label: "Turn to crops", keys: "2" },
+  Command { id: :plate(:fences), label: "Turn to fences", keys: "3" },
+  Command { id: :plate(:names), label: "Turn to names", keys: "4" },
+]
+
+var listener = shortcuts.Listener()
+
+pub fn handle_key(key: KeyEvent) {
+  match @listener.press(key, commands) {
+    some(:walk(bearing)) => game.step(bearing)
+    some(:plate(topic)) => atlas.pick_plate(topic)
+    none => {}
+  }
+}
+
+pub view Help(on.close) {
+  <dialog.Dialog class="help" aria-label="How to play" on.close={on.close()}>
+    <h2 tabindex="-1" autofocus>"How to play"</h2>
+    <p>
+      "Find the district where the traveler woke. There's always a walk of {short_walk} miles or"
+      " less that shows enough to be sure, and she can go {daylight} before dark."
+    </p>
+    <p>
+      <b>"Customs. "</b>
+      "Each district has one shape of roof, one crop, one kind of fence and one ending for its"
+      " village's name. Each custom was born at a ring on the map, and spread from there, slowed by"
+      " rivers and mountains. Trees, sheep and the colors of houses mean nothing."
+    </p>
+    <p>
+      <b>"Borders. "</b>
+      "It's two miles from a crossroads to a border, where she finds a river, mountains, the shore"
+      " or open country. What she sees beyond it belongs to the neighbor, so don't tick that."
+      " Look instead for a district that has such a neighbor."
+    </p>
+    <p>
+      <b>"Points. "</b>
+      "The right district earns {full_marks}, less {points_per_extra_mile} for each mile after the"
+      " first {short_walk}. One that shares a border with it earns {next_door_points}."
+    </p>
+    <shortcuts.Sheet commands={commands}/>
+    <footer><button class="primary" on.click={on.close()}>"Back to the road"</button></footer>
+  </dialog.Dialog>
+}

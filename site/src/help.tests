@@ -1,0 +1,23 @@
+import test_tabs { css, open_tab, wait }
+
+with test_tabs
+
+test "the keys walk and turn the plates" {
+  tab = open_tab("/?country=7")
+  for key in ["n", "s", "e", "w"] {
+    tab.press(key)
+    wait(2s)
+  }
+
+  expect tab.attribute(css(".route"), "d") == "M0.0 0.0L0.0 -1.0L0.0 0.0L1.0 0.0L0.0 0.0"
+  tab.press("4")
+  expect tab.texts(css("[role=tab][aria-selected=true]")) == ["Names"]
+}
+
+test "she doesn't wander off while the help is open" {
+  tab = open_tab("/?country=7")
+  tab.click("How to play")
+  tab.press("n")
+  tab.click("Back to the road")
+  expect tab.count(css(".help")) == 0 and tab.is_visible("12 miles before dark")
+}
