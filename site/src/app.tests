@@ -89,3 +89,16 @@ test "a double click on the guess doesn't skip the review" {
 
   expect tab.count(css(".verdict")) == 1
 }
+
+test "on a phone nothing covers the scene, and a new morning scrolls back to it" {
+  tab = open_tab("/?country=7")
+  tab.resize(360, 640)
+  expect not tab.overflows_horizontally(css("html"))
+  expect not tab.bounding_box("Walk south").overlaps(tab.bounding_box(css(".picture")))
+
+  guess(tab, "Kireth")
+  expect not tab.overflows_horizontally(css("html"))
+  tab.click("Next morning")
+  wait(1s)
+  expect tab.bounding_box(css(".picture")).y >= 0.0
+}

@@ -36,7 +36,10 @@ view Note(clue: Clue) {
     <button
       class="note plain"
       aria-label="Look up {sight_label(clue.sight)}"
-      on.click={atlas.turn_to(custom.topic())}
+      on.click={
+        atlas.turn_to(custom.topic())
+        Window.scroll_into_view("atlas")
+      }
     >
       <Sketch sight={clue.sight} village_stem={@village_stem}/>
       {sight_noun(clue.sight)}

@@ -28,10 +28,10 @@
   box-shadow: 0 2px 6px #0004; text-transform: capitalize;
 }
 .walk span { display: flex }
-.walk:hover { background: var(--red-ink); color: var(--paper) }
+@media (hover: hover) { .walk:enabled:hover { background: var(--red-ink); color: var(--paper) } }
 .walk:disabled { visibility: hidden }
 .to-north { left: 50%; top: 35%; translate: -50% }
-.to-south { left: 50%; bottom: -0.2rem; translate: -50% }
+.to-south { left: 50%; bottom: -0.35rem; translate: -50% }
 .to-east { right: 1%; bottom: 6%; flex-direction: row-reverse }
 .to-west { left: 1%; bottom: 6% }
 
@@ -43,6 +43,16 @@ footer p { margin: 0; line-height: 1.2 }
 .hours { display: flex; justify-content: end; gap: 2px; margin-bottom: 2px }
 .hours i { width: 8px; height: 8px; border-radius: 50%; border: 1px solid var(--rule) }
 .hours .lit { border-color: #c98f1b; background: #f0b93c }
+
+/* On a phone the buttons would hide the scenery, so they go under it. */
+@media (max-width: 36rem) {
+  .frame { display: grid; grid-template-columns: repeat(4, minmax(0, 1fr)); gap: 0.4rem }
+  .picture { grid-column: 1 / -1; order: -2 }
+  .walk { position: static; min-height: 2.6rem; padding: 0; translate: none; box-shadow: none }
+  .walk:disabled { visibility: visible; opacity: 0.3 }
+  .to-west { order: -1 }
+  .to-east { order: 1 }
+}
 
 @media (prefers-reduced-motion: reduce) {
   .picture .scene { animation: none !important }

@@ -10,7 +10,7 @@ import ./wording { narration, sight_label, time_after }
 
 // Shows the scene that she came to after this many miles.
 pub view Road(mile: Size) {
-  <section class="road sheet" aria-label="The road">
+  <section id="road" class="road sheet" aria-label="The road">
     <div class="frame">
       <Picture mile={mile}/>
       for bearing in Bearing.all {

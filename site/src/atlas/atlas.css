@@ -4,7 +4,7 @@ header, footer { display: flex; flex-wrap: wrap; align-items: center; justify-co
 
 .legend { display: grid; grid-template-columns: repeat(4, minmax(0, 1fr)); gap: 0.4rem }
 .entry {
-  position: relative; display: grid; grid-template: auto 1fr / 100%; gap: 0.15rem; padding: 0.2rem 0 0; overflow: hidden;
+  position: relative; display: grid; grid-template: auto 1fr / 100%; align-items: stretch; gap: 0.15rem; padding: 0.2rem 0 0; overflow: hidden;
   border: 1px solid var(--rule); border-radius: 4px; background: #fffcf2; color: inherit; opacity: 1;
 }
 .entry:enabled:hover { border-color: var(--red-ink) }
@@ -20,8 +20,10 @@ header, footer { display: flex; flex-wrap: wrap; align-items: center; justify-co
 }
 .caption svg { flex: none; width: 0.7em; fill: var(--ink) }
 
-.marked-map { position: relative }
+.marked-map { position: relative; display: grid }
 
 /* The zoom buttons go under the map, where they can't hide a district. */
 .plate :global(.zoomable) { overflow: visible }
 .plate :global(.zoomable-buttons) { inset: calc(100% + 0.5rem) 0 auto auto }
+
+@media (max-width: 36rem) { .declare { flex: auto } }

@@ -40,7 +40,7 @@ fn use_tool(cell: Cell) {
 }
 
 pub view Atlas() {
-  <section class="atlas sheet" aria-label="Atlas">
+  <section id="atlas" class="atlas sheet" aria-label="Atlas">
     <header>
       <h2>"Atlas of {game.country.name}"</h2>
       <tabs.Tabs

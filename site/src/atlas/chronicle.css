@@ -3,3 +3,5 @@
   border-radius: 0 0 6px; background: var(--paper); color: var(--red-ink); font-size: 0.85rem; line-height: 1.3;
 }
 .chronicle:hover { text-decoration: underline }
+
+@media (max-width: 36rem) { .chronicle { position: static; order: -1; padding-block: 0.3rem } }

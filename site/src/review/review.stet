@@ -79,7 +79,14 @@ view GoOn() {
   }
 
   if game.morning + 1 < game.starts.size {
-    <button class="primary" disabled={not @is_ready} on.click={game.next_morning()}>
+    <button
+      class="primary"
+      disabled={not @is_ready}
+      on.click={
+        game.next_morning()
+        Window.scroll_into_view("road")
+      }
+    >
       "Next morning"
     </button>
   } else {
