@@ -6,10 +6,12 @@ with test_tabs
 test "a reload keeps her place, her marks and her pin" {
   tab = open_tab("/?country=7")
   stroll(tab, [:north, :north])
+  tab.click("Roofs")
   tab.click("Mansards")
   tab.click("Ulia")
   before = tab.screen()
   tab.reload()
+  tab.click("Roofs")  // Which plate is open isn't saved.
   expect tab.screen() == before and tab.is_visible("10 miles before dark")
   expect tab.is_enabled("She woke in Ulia") and bright_districts(tab).size == 9
 }
@@ -17,6 +19,7 @@ test "a reload keeps her place, her marks and her pin" {
 test "the next morning starts with a clean notebook and atlas, and the pin in hand" {
   tab = open_tab("/?country=7")
   stroll(tab, [:south])
+  tab.click("Roofs")
   tab.click("Mansards")
   tab.click("Kireth")
   tab.click("Cross out")
@@ -41,6 +44,7 @@ test "a new country leaves the old tour to come back to" {
 
 test "an address that names no real country goes on with the latest tour" {
   tab = open_tab("/?country=7")
+  tab.click("Roofs")
   tab.click("Mansards")
   tab.visit(each("/", "/?country=narnia", "/?country=9223372036854775807"))
   expect tab.address() == "/?country=7"

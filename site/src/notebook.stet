@@ -22,7 +22,9 @@ pub view Notebook() {
             </ul>
           </div>
         }
-        if game.day.moves.is_empty() { <Advice/> }
+        if game.day.moves.is_empty() {
+          if game.morning == 0 { <FirstAdvice/> } else { <LaterAdvice/> }
+        }
       </div>
     </div>
     <RouteSketch/>
@@ -49,12 +51,20 @@ view Note(clue: Clue) {
   }
 }
 
-view Advice() {
+view FirstAdvice() {
   <ol class="advice">
     <li><b>"Walk"</b>" the roads. She sketches all that comes into view."</li>
     <li><b>"Match"</b>" her sketches to the four plates of the atlas."</li>
     <li><b>"Pin"</b>" the district where she woke."</li>
   </ol>
+}
+
+view LaterAdvice() {
+  <p class="advice">
+    <b>"The mornings get harder. "</b>
+    "Several districts may keep the same four customs. To tell them apart, walk to a border, or"
+    " cross it and see what the neighbors do."
+  </p>
 }
 
 fn in_miles(scene: Scene) -> Point {

@@ -28,6 +28,7 @@ test "what she sees beyond a border goes under its own heading" {
 
 test "a sketch opens the atlas at its plate" {
   tab = open_tab("/?country=7")
+  tab.click("Roofs")
   tab.click("Look up Slanted poles")
   expect tab.texts(css("[role=tab][aria-selected=true]")) == ["Fences"]
 }

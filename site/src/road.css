@@ -3,6 +3,7 @@
 .picture { position: relative; aspect-ratio: 960 / 520; overflow: hidden; border-radius: 3px; isolation: isolate }
 .layer { position: absolute; inset: 0 }
 .cast { mix-blend-mode: multiply; transition: background-color var(--step-time) }
+.eyelids { border-radius: 50%; box-shadow: 0 0 0 50rem #1d2024, inset 0 0 3rem 1rem #1d2024; opacity: 0; animation: wake 1.3s ease-in }
 
 /* East or west, one scene slides out as the next slides in. North or south, they zoom and fade. */
 .heading-east { --ahead: 99.9% }
@@ -15,6 +16,7 @@
 .walking.heading-south .here { animation-name: appear, recede }
 .walking.heading-south .behind { animation-name: vanish }
 
+@keyframes wake { from { inset: 50% -10%; opacity: 1 } 75% { opacity: 1 } to { inset: -30%; opacity: 0 } }
 @keyframes slide-in { from { translate: var(--ahead) } }
 @keyframes slide-out { to { translate: calc(-1 * var(--ahead)) } }
 @keyframes appear { 0%, 25% { opacity: 0 } 85% { opacity: 1 } }
@@ -55,6 +57,6 @@ footer p { margin: 0; line-height: 1.2 }
 }
 
 @media (prefers-reduced-motion: reduce) {
-  .picture .scene { animation: none !important }
+  .picture .layer { animation: none !important }
   .behind { display: none }
 }

@@ -50,6 +50,7 @@ view Picture(mile: Size) {
     }
     <div class="layer"><Traveler facing={@heading} is_walking={game.step.running}/></div>
     <div class="layer cast" style.background-color={@light.cast}></div>
+    <div class="layer eyelids" key={game.scenery_seed(game.morning)}></div>
   </div>
 }
 

@@ -21,10 +21,12 @@ var tool = Tool.pin
 
 live unmarked = game.country.districts.filter(it => not game.day.rules_out(it)).map(it => it.cell)
 
-task pick_up_the_pin {
+// Each day starts with the pin in hand, and the atlas open at the first thing that she sees.
+task start_the_day {
   restart on game.number, game.morning
 
   @tool = :pin
+  if game.scenes[0].sights[0] is :custom(custom) { turn_to(custom.topic()) }
 }
 
 pub fn turn_to(plate: Topic) { @topic = plate }

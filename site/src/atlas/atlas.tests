@@ -1,6 +1,6 @@
 import test_tabs { css, open_tab, role, wait }
 import ../invention/country { invent }
-import ../looking { bright_districts, drawn_customs }
+import ../looking { bright_districts, drawn_customs, guess }
 import ../rules/grid { Bearing }
 
 with test_tabs
@@ -38,6 +38,7 @@ test "the legend pictures the custom that it names" {
 
 test "ticks and crosses fade districts until they're rubbed out" {
   tab = open_tab("/?country=7")
+  tab.click("Roofs")
   tab.click("Upswept eaves")
   tab.click("Fences")
   tab.click("Slanted poles")
@@ -71,6 +72,7 @@ test "the pin can be moved by pointer or keyboard, even when the map is zoomed" 
 
 test "customs spread from their birthplaces, and cross open country before a river" {
   tab = open_tab("/?country=7")
+  tab.click("Roofs")
   tab.click("Watch them spread")
   expect tab.is_visible("Year 0") and tab.count(css(".unreached")) == 40
   expect tab.texts(css(".lettering:has(.birthplace)")) == ["Halney", "Valeth", "Salney", "Kelia"]
@@ -82,4 +84,12 @@ test "customs spread from their birthplaces, and cross open country before a riv
 
   tab.click("Crops")
   expect tab.is_visible("Watch them spread") and tab.count(css(".unreached")) == 0
+}
+
+test "each morning, the atlas opens at the first thing that she sees" {
+  tab = open_tab("/?country=7")
+  expect tab.texts(css("[role=tab][aria-selected=true]")) == ["Fences"]
+  guess(tab, "Kireth")
+  tab.click("Next morning")
+  expect tab.texts(css("[role=tab][aria-selected=true]")) == ["Roofs"]
 }

@@ -46,6 +46,7 @@ test "picking a clue stops there, and shows where she saw it" {
 
 test "a wrong tick isn't a clue, and the answer shows only once the guess is final" {
   tab = open_tab("/?country=7")
+  tab.click("Roofs")
   tab.click("Round thatch")
   expect tab.count(css(".home")) == 0
   guess(tab, "Joris")
