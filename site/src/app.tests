@@ -106,3 +106,8 @@ test "on a phone nothing covers the scene, and a new morning scrolls back to it"
   wait(1s)
   expect tab.bounding_box(css(".picture")).y >= 0.0
 }
+
+test "clicking about at random doesn't break the page" {
+  set_time_limit(120s)
+  open_tab("/?country=7").run_random_steps(80)
+}

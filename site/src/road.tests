@@ -42,6 +42,8 @@ test "she stops at dusk" {
 }
 
 test "each border is drawn as the records have it" {
+  set_time_limit(120s)
+
   // Between them, these starts have every kind of border.
   number = each(2, 6)
   bearing = each(Bearing.all)

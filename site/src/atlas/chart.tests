@@ -16,3 +16,16 @@ test "a neighbor is drawn nearer to its own bearing than to any other" (number: 
     }
   }
 }
+
+test "a road meets a drawn river or the coast just where the records say" (number: u32) {
+  country = invent(number)
+  (rivers, coast) = (lines_of(country, :river).flatten(), lines_of(country, :shore).flatten())
+  for district in country.districts {
+    for side in Bearing.all {
+      crossing = locate(country, district.cell, Spot { stretch: :border(side) })
+      border = district.borders.toward(side)
+      expect rivers.any(at => (at - crossing).length() < 0.5) == (border == :river)
+      expect coast.any(at => (at - crossing).length() < 0.5) == (border == :shore)
+    }
+  }
+}

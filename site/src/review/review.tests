@@ -57,3 +57,19 @@ test "a wrong tick isn't a clue, and the answer shows only once the guess is fin
   expect tab.texts(css(".verdict")) == ["No, she woke in Kireth. 0 points"]
   expect tab.count(css(".walk:enabled")) == 0
 }
+
+fn crossroads_on_map(tab: BrowserTab, district: Str) -> Text {
+  moved = tab.attribute(css(".lettering", text: district), "transform") else panic("it isn't there")
+  moved.replace("translate(", "").replace(")", "")
+}
+
+test "her footsteps run from where she woke to where she stopped" {
+  tab = open_tab("/?country=7")
+  stroll(tab, [:east, :east, :east, :east])
+  guess(tab, "Noris")
+  footsteps = tab.attribute(css(".footsteps"), "d") else ""
+  expect footsteps.starts_with("M{crossroads_on_map(tab, "Kireth")}L")
+  expect footsteps.ends_with("L{crossroads_on_map(tab, "Ulia")}")
+  expect tab.attribute(css("g:has(> .pin)"), "transform")
+    == "translate({crossroads_on_map(tab, "Noris")})"
+}

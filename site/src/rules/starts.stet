@@ -60,3 +60,10 @@ pub fn choose_starts(country: Country) -> List<Start> {
   if fair.size <= mornings { return fair }
   List.filled_by(mornings, morning => fair[morning * (fair.size - 1) / (mornings - 1)])
 }
+
+// Someone who took the telling walk can't be marked wrong for a district that looks just the same.
+pub proof fn has_no_double(country: Country, start: Start, other: Cell) {
+  require is_fair(country, start) and country.cells().has(other) and other != start.home
+  claim noted(walk(country, other, start.telling_walk))
+    != noted(walk(country, start.home, start.telling_walk))
+}
