@@ -1,4 +1,4 @@
-.atlas { display: grid; gap: 0.5rem; align-content: start }
+.atlas { display: grid; gap: 0.5rem; align-self: start; position: sticky; top: 0.5rem }
 header, footer { display: flex; flex-wrap: wrap; align-items: center; justify-content: space-between; gap: 0.3rem 1rem }
 .plate { display: grid; gap: 0.5rem; padding: 0; margin: 0 }
 

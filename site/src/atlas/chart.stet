@@ -101,7 +101,7 @@ fn on_border(country: Country, cell: Cell, side: Bearing, share: F64) -> Point {
   (from, to) = (corners[Int(side)], corners[(Int(side) + 1) % 4])
   straight = place_corner(country, from).mix(place_corner(country, to), share)
   if country.district(cell.next(side)) is not none { return straight }
-  straight + point(F64(side.across), F64(side.down)) * (0.45 * share * (1.0 - share))
+  straight + point(F64(side.across), F64(side.down)) * (0.36 * share * (1.0 - share))
 }
 
 // These go clockwise from the northwest. A corner has the numbers of the cell to its southeast.
@@ -123,7 +123,7 @@ fn place_corner(country: Country, corner: Cell) -> Point {
     land += 1
   }
 
-  rounding = if land == 1 { 0.2 } else if land == 3 { -0.3 } else { 0.0 }
+  rounding = if land == 1 { 0.2 } else if land == 3 { -0.16 } else { 0.0 }
   var rng = random.stream(country.number, corner.row * 100 + corner.column)
   nudge = point(rng.float() - 0.5, rng.float() - 0.5) * 0.3
   point(F64(corner.column), F64(corner.row)) + landward * rounding + nudge

@@ -18,10 +18,15 @@ pub fn judgment(country: Country, deductions: [Deduction], pin: Cell) -> Text {
 
   others = deductions[deductions.size - 1].remaining.size - 1
   if others == 0 { return "Only {name} fits all that she saw." }
-  "{name} fits all that she saw, but so {if others == 1 { "does" } else { "do" }} {others.with_noun("other district", "other districts")}."
+  if others == 1 {
+    return "{name} fits all that she saw, but so does 1 other district."
+  }
+
+  "{name} fits all that she saw, but so do {others} other districts."
 }
 
 pub fn shortest_way(telling_walk: [Bearing]) -> Text {
   if telling_walk.is_empty() { return "She could have told without taking a step." }
-  "The shortest walk that settles it: {telling_walk.map(bearing => Text(bearing.name)).join(", ")}."
+  directions = telling_walk.map(bearing => Text(bearing.name)).join(", ")
+  "It can be settled in {telling_walk.size.with_noun("mile", "miles")}: {directions}."
 }

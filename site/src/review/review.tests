@@ -32,7 +32,7 @@ test "the review goes through just what she saw, and narrows the map each time" 
   wait(1m)
   expect bright_districts(tab) == ["Kireth", "Ulia"]
   expect tab.texts(css(".verdict")) == ["Next door! She woke in Kireth. 25 points"]
-  expect tab.has_text(css(".judgment"), "The shortest walk that settles it: south.")
+  expect tab.has_text(css(".judgment"), "It can be settled in 1 mile: south.")
 }
 
 test "picking a clue stops there, and shows where she saw it" {
