@@ -56,3 +56,13 @@ test "each border is drawn as the records have it" {
   expect tab.count(css(".here .border-{border.name}.side-{bearing.name}")) == 1
   expect drawn_customs(tab, ".here").is_empty()
 }
+
+test "the words under the picture, and its label, follow the scene" {
+  tab = open_tab("/?country=7")
+  stroll(tab, [:west])
+  expect tab.texts(css(".narration")) == ["8 a.m. A village, with its name on a board."]
+  expect tab.name_of(css(".picture")) == "In view: Mansards, Names in -ovo"
+  stroll(tab, [:west])
+  expect tab.texts(css(".narration")) == ["9 a.m. A bridge. The river is the border here."]
+  expect tab.name_of(css(".picture")) == "In view: A river to the west"
+}

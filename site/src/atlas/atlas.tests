@@ -5,7 +5,7 @@ import ../rules/grid { Bearing }
 
 with test_tabs
 
-test "on every plate, each district is tinted as the legend shows its recorded custom" {
+test "on every plate, each district is tinted and marked as the legend shows its recorded custom" {
   tab = open_tab("/?country=7")
   for plate in Topic.all {
     tab.click(role(:tab, plate.title))
@@ -13,6 +13,8 @@ test "on every plate, each district is tinted as the legend shows its recorded c
       label = tab.texts(css(".entry.tint-{tint} .caption"))[0]
       keepers = invent(7).districts.filter(it => it.custom(plate).label() == label)
       expect tab.count(css(".district.tint-{tint}")) == keepers.size > 0
+      symbol = tab.attribute(css(".entry.tint-{tint} .caption path"), "d") else ""
+      expect tab.texts(css(".lettering:has(.symbol[d='{symbol}'])")) == keepers.map(it => it.name)
       for district in keepers {
         expect tab.count(css(".district.tint-{tint}[aria-label={district.name}]")) == 1
       }
@@ -92,4 +94,13 @@ test "each morning, the atlas opens at the first thing that she sees" {
   guess(tab, "Kireth")
   tab.click("Next morning")
   expect tab.texts(css("[role=tab][aria-selected=true]")) == ["Roofs"]
+}
+
+test "she can't guess until the next scene has come into view" {
+  tab = open_tab("/?country=7")
+  tab.click("Wyna")
+  tab.click("Walk east")
+  expect tab.is_disabled("She woke in Wyna")
+  wait(2s)
+  expect tab.is_enabled("She woke in Wyna")
 }

@@ -29,3 +29,15 @@ test "a road meets a drawn river or the coast just where the records say" (numbe
     }
   }
 }
+
+test "a border has peaks along it just where the records say" (number: u32) {
+  country = invent(number)
+  peaks = survey(country).peaks
+  for district in country.districts {
+    for side in Bearing.all {
+      line = border_line(country, district.cell, side)
+      on_line = peaks.count(peak => line.any(at => (at - peak).length() < 0.001))
+      expect on_line == if district.borders.toward(side) == :mountains { 4 } else { 0 }
+    }
+  }
+}

@@ -73,3 +73,12 @@ test "her footsteps run from where she woke to where she stopped" {
   expect tab.attribute(css("g:has(> .pin)"), "transform")
     == "translate({crossroads_on_map(tab, "Noris")})"
 }
+
+test "each clue says which district it was seen in" {
+  tab = open_tab("/?country=7")
+  stroll(tab, [:north, :north, :north])
+  guess(tab, "Kireth")
+  (home, neighbor) = ("Where she woke", "1 district north")
+  expect tab.texts(css(".clue small")) == [home, home, home, neighbor, neighbor]
+  expect drawn_customs(tab, "li:nth-child(5) .clue") == [:ending(:ovo)]
+}
