@@ -17,7 +17,7 @@ It's a web page of HTML and SVG, written in Stet. Stet's pages are experimental,
 
 ## The rules that it keeps
 
-The proofs are about plain functions, and hold for calls that return. No proof says what's drawn, so page tests read that back.
+The proofs are about plain functions, and hold for calls that return. They rely on the helpers that look up a district, its neighbor and its border, which are only tested. No proof says what's drawn, so page tests read that back.
 
 **The scenery and the atlas come from the same records.**
 - Proved: on any walk, all that a scene lists as in sight is what the records give for that district.
