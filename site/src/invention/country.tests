@@ -4,6 +4,11 @@ import ../rules/starts { choose_starts }
 
 expect invent(7) == invent(7) and invent(7).districts != invent(8).districts
 
+// Some of the proofs take this for granted.
+test "no two districts share a cell" (number: u32) {
+  expect Set.of(invent(number).cells()).size == invent(number).districts.size
+}
+
 test "neighbors agree about the border between them" (number: u32) {
   country = invent(number)
   for district in country.districts {

@@ -17,6 +17,11 @@ pub fn Sides.by<T>(value: fn(Bearing) -> T) -> Sides<T> {
 }
 
 pub fn Sides.toward<T: Copy>(self, bearing: Bearing) -> T {
+  claim if bearing == :north { identical(result, @north) }
+  claim if bearing == :east { identical(result, @east) }
+  claim if bearing == :south { identical(result, @south) }
+  claim if bearing == :west { identical(result, @west) }
+
   match bearing {
     :north => @north
     :east => @east
@@ -50,18 +55,38 @@ pub fn District.custom(self, topic: Topic) -> Custom {
   }
 }
 
-pub fn District.keeps(self, custom: Custom) -> Bool { @custom(custom.topic()) == custom }
+pub fn District.keeps(self, custom: Custom) -> Bool {
+  claim result
+    == (custom == :roof(@roof)
+      or custom == :crop(@crop)
+      or custom == :fence(@fence)
+      or custom == :ending(@ending))
+
+  @custom(custom.topic()) == custom
+}
 
 // Where a custom was born, and how many years it took to reach each district that keeps it.
 pub data History { key custom: Custom, birthplace: Cell, years: Map<Cell, Int> }
 
 pub data Country { number: Int, name: Text, districts: List<District>, histories: List<History> }
 
+pub spec fn has_one_record_per_cell(country: Country) -> Bool {
+  country.districts.all_distinct(district => district.cell)
+}
+
 // This is none where there's only water.
 pub fn Country.district(self, cell: Cell) -> read District? {
+  claim (result is none) == every district in @districts { district.cell != cell }
+  claim if result is some(found) { found.cell == cell and @districts.has(found) }
+
   @districts.first_where(district => district.cell == cell)
 }
 
-pub fn Country.cells(self) -> List<Cell> { @districts.map(district => district.cell) }
+pub fn Country.cells(self) -> List<Cell> {
+  claim result.size == @districts.size
+  claim every i in 0..result.size { result[i] == @districts[i].cell }
+
+  @districts.map(district => district.cell)
+}
 
 pub fn Country.name_of(self, cell: Cell) -> Text { @district(cell)?.name else "the sea" }

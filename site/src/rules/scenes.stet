@@ -1,7 +1,7 @@
 // What the traveler sees as she walks. The roads are cut into miles, and each mile is one scene.
 import ./customs { Custom, Topic }
 import ./grid { Bearing, Cell, Offset }
-import ./records { Border, Country, District, Place }
+import ./records { Border, Country, District, Place, has_one_record_per_cell }
 
 pub type Stretch = crossroads | lane(Bearing) | border(Bearing)
 
@@ -16,14 +16,36 @@ pub data Scene { spot: Spot, sights: List<Sight>, village_stem: Text }
 
 // Whether the atlas says that this can be seen in the district.
 pub fn has_sight(district: District, sight: Sight) -> Bool {
+  // A district has just these eight sights.
+  claim result
+    == (sight == :custom(:roof(district.roof))
+      or sight == :custom(:crop(district.crop))
+      or sight == :custom(:fence(district.fence))
+      or sight == :custom(:ending(district.ending))
+      or sight == :border(:north, district.borders.north)
+      or sight == :border(:east, district.borders.east)
+      or sight == :border(:south, district.borders.south)
+      or sight == :border(:west, district.borders.west))
+
   match sight {
     :custom(custom) => district.keeps(custom)
     :border(side, border) => district.borders.toward(side) == border
   }
 }
 
+spec fn lies_at(district: District, home: Cell, offset: Offset) -> Bool {
+  district.cell.column == home.column + offset.east and district.cell.row == home.row + offset.south
+}
+
 // Whether someone who woke at `home` could have seen this in the district at `offset`.
 pub fn could_see(country: Country, home: Cell, offset: Offset, sight: Sight) -> Bool {
+  spec is_recorded = any district in country.districts {
+    lies_at(district, home, offset) and has_sight(district, sight)
+  }
+
+  claim if result { is_recorded }
+  claim if is_recorded and has_one_record_per_cell(country) { result }
+
   district = country.district(home.plus(offset)) else return false
   has_sight(district, sight)
 }
