@@ -2,6 +2,9 @@
 import ./customs { Custom, Topic }
 import ./grid { Bearing, Cell, Offset }
 import ./records { Border, Country, District, Place, has_one_record_per_cell }
+import ./roads {
+  a_mile_on, is_full_view, is_named_from_near_side, is_on_a_road, is_on_land, position,
+}
 
 pub type Stretch = crossroads | lane(Bearing) | border(Bearing)
 
@@ -33,7 +36,7 @@ pub fn has_sight(district: District, sight: Sight) -> Bool {
   }
 }
 
-spec fn lies_at(district: District, home: Cell, offset: Offset) -> Bool {
+pub spec fn lies_at(district: District, home: Cell, offset: Offset) -> Bool {
   district.cell.column == home.column + offset.east and district.cell.row == home.row + offset.south
 }
 
@@ -110,7 +113,12 @@ pub fn Spot.miles(self) -> (Int, Int) {
 
 // The scene that's a mile away, unless there's no road that way or it ends at the water.
 pub fn next_scene(country: Country, home: Cell, from: Spot, bearing: Bearing) -> Scene? {
+  spec ahead = a_mile_on(position(from), bearing)
   claim if result is some(scene) { agrees_with_atlas(scene, country, home) }
+  claim if result is some(scene) { position(scene.spot) == ahead }
+  claim if result is none and is_on_land(from.offset, country, home) {
+    not is_on_a_road(ahead, country, home)
+  }
 
   spot = try from.next(bearing)
 
@@ -127,14 +135,47 @@ pub fn next_scene(country: Country, home: Cell, from: Spot, bearing: Bearing) ->
 // Every scene of a walk, from the one that she wakes to. It stops at a move that can't be made.
 pub fn walk(country: Country, home: Cell, moves: [Bearing]) -> List<Scene> {
   claim every scene in result { agrees_with_atlas(scene, country, home) }
+  claim every scene in result { is_full_view(scene, country, home) }
+  claim every scene in result { is_named_from_near_side(scene.spot, country, home) }
+
+  // She wakes at her own crossroads, unless `home` is in the water.
+  claim result.is_empty() == not country.cells().has(home)
+  claim if result.size > 0 {
+    result[0].spot == Spot { offset: Offset { east: 0, south: 0 }, stretch: :crossroads }
+  }
+
+  // Each move takes her a mile in its direction, along a road.
   claim result.size <= moves.size + 1
+  claim every mile in 1..result.size {
+    position(result[mile].spot) == a_mile_on(position(result[mile - 1].spot), moves[mile - 1])
+  }
+
+  claim every scene in result { is_on_a_road(position(scene.spot), country, home) }
+
+  // She stops early only where the next move has no road.
+  claim if 0 < result.size <= moves.size {
+    last = result.size - 1
+    not is_on_a_road(a_mile_on(position(result[last].spot), moves[last]), country, home)
+  }
 
   var here = scene_at(country, home, Spot {}) else return []
   var scenes: List<Scene> = [here]
-  for bearing in moves {
+  for miles, bearing in moves {
+    invariant scenes.size == miles + 1 and scenes[miles].spot == here.spot
+    invariant is_on_land(here.spot.offset, country, home)
+    invariant every mile in 1..scenes.size {
+      position(scenes[mile].spot) == a_mile_on(position(scenes[mile - 1].spot), moves[mile - 1])
+    }
+
     here = next_scene(country, home, here.spot, bearing) else break
     scenes.push(here)
   }
 
   scenes
+}
+
+// A place is the same spot however she comes to it, so one border never makes two clues.
+pub proof fn has_one_name(country: Country, home: Cell, moves: [Bearing], a: Scene, b: Scene) {
+  require walk(country, home, moves).has(a) and walk(country, home, moves).has(b)
+  claim if position(a.spot) == position(b.spot) { a.spot == b.spot }
 }
