@@ -38,7 +38,27 @@ test "districts have different names, and none ends as a village's might" (numbe
   expect not district_names.any(name => Ending.all.any(ending => name.ends_with(ending.name)))
 }
 
-test "a country has five different places to wake in" {
-  starts = choose_starts(invent(each(1..=40)))
+test "a country has five different places to wake in, and the last has more lookalikes" {
+  country = invent(each(1..=40))
+  starts = choose_starts(country)
   expect Set.of(starts.map(start => start.home)).size == 5
+
+  lookalikes = starts.map(start => {
+    kept = country.histories.filter(history => history.years.has(start.home))
+    country.cells().count(cell => kept.all(history => history.years.has(cell)))
+  })
+
+  expect lookalikes.is_sorted() and lookalikes[0] < lookalikes[4]
+}
+
+fn itinerary(number: Int) -> Text {
+  country = invent(number)
+  "{country.name}: " + choose_starts(country).map(start => country.name_of(start.home)).join(" ")
+}
+
+// Links and saved tours hold only the number. If these change, so does what they mean.
+test itinerary {
+  1       => "Istroria: Calia Almar Garwen Fenia Veria"
+  4321    => "Kestesia: Elia Melney Mara Halen Belney"
+  999_999 => "Lorvaine: Elis Taren Belen Fenis Joris"
 }

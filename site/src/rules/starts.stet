@@ -3,7 +3,7 @@ import random
 import ./clues { candidates, noted }
 import ./customs { Topic }
 import ./grid { Bearing, Cell }
-import ./records { Country, District }
+import ./records { Country, District, has_one_record_per_cell }
 import ./scenes { walk }
 
 pub const short_walk = 5  // In miles.
@@ -43,8 +43,28 @@ fn fair_start(country: Country, home: Cell) -> Start? {
   none
 }
 
+// How many districts have these four customs, counting this one.
+spec fn lookalikes(country: Country, district: District) -> Int {
+  country.districts.count(
+    other => other.roof == district.roof
+      and other.crop == district.crop
+      and other.fence == district.fence
+      and other.ending == district.ending
+  )
+}
+
+spec fn is_no_harder(country: Country, earlier: Cell, later: Cell) -> Bool {
+  any a in country.districts {
+    any b in country.districts {
+      a.cell == earlier and b.cell == later and lookalikes(country, a) <= lookalikes(country, b)
+    }
+  }
+}
+
 // How many other districts keep all the same customs. Only a border can tell such twins apart.
 fn count_twins(country: Country, district: District) -> Int {
+  claim result == lookalikes(country, district) - 1
+
   country.districts.count(other => Topic.all.all(topic => other.keeps(district.custom(topic)))) - 1
 }
 
@@ -52,13 +72,68 @@ fn count_twins(country: Country, district: District) -> Int {
 pub fn choose_starts(country: Country) -> List<Start> {
   claim every start in result { is_fair(country, start) }
 
+  // There are five, unless fewer districts than that are fair.
+  claim result.size
+    == min(5, country.districts.count(it => fair_start(country, it.cell) is not none))
+
+  // She never wakes in the same place twice, and no morning is easier than an earlier one.
+  claim if has_one_record_per_cell(country) { result.all_distinct(start => start.home) }
+  claim every later in 0..result.size {
+    every earlier in 0..later {
+      is_no_harder(country, result[earlier].home, result[later].home)
+    }
+  }
+
+  // Of all the fair districts, the first is as easy as any, and the last as hard.
+  claim every district in country.districts {
+    if fair_start(country, district.cell) is not none {
+      result.size > 0
+        and is_no_harder(country, result[0].home, district.cell)
+        and is_no_harder(country, district.cell, result[result.size - 1].home)
+    }
+  }
+
   var districts = country.districts, rng = random.new(country.number)
   rng.shuffle(edit districts)
   districts.sort_by(district => count_twins(country, district))
 
   fair = districts.filter_map(district => fair_start(country, district.cell))
+  proof permutation_distinct(districts, country.districts, district => district.cell)
+  proof stay_in_order(country, districts)
+  prove every district in country.districts {
+    if fair_start(country, district.cell) is not none {
+      any start in fair { start.home == district.cell }
+    }
+  }
+
+  prove every start in fair {
+    is_no_harder(country, fair[0].home, start.home)
+      and is_no_harder(country, start.home, fair[fair.size - 1].home)
+  }
+
   if fair.size <= mornings { return fair }
   List.filled_by(mornings, morning => fair[morning * (fair.size - 1) / (mornings - 1)])
+}
+
+// Leaving out the unfair districts neither repeats nor reorders the rest.
+proof fn stay_in_order(country: Country, districts: [District]) {
+  require every district in districts { country.districts.has(district) }
+  require every later in 0..districts.size {
+    every earlier in 0..later {
+      lookalikes(country, districts[earlier]) <= lookalikes(country, districts[later])
+    }
+  }
+
+  spec fair = districts.filter_map(district => fair_start(country, district.cell))
+  claim if districts.all_distinct(district => district.cell) {
+    fair.all_distinct(start => start.home)
+  }
+
+  claim every later in 0..fair.size {
+    every earlier in 0..=later { is_no_harder(country, fair[earlier].home, fair[later].home) }
+  }
+
+  if districts.size > 0 { stay_in_order(country, districts[..districts.size - 1]) }
 }
 
 // Someone who took the telling walk can't be marked wrong for a district that looks just the same.
