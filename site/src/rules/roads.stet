@@ -35,6 +35,26 @@ pub spec fn is_on_a_road(at: Position, country: Country, home: Cell) -> Bool {
   }
 }
 
+pub spec fn position_after(moves: [Bearing]) -> Position {
+  if moves.is_empty() { return Position { east: 0, south: 0 } }
+  a_mile_on(position_after(moves[..moves.size - 1]), moves[moves.size - 1])
+}
+
+// Whether there's a road for the whole of a walk.
+pub spec fn keeps_to_roads(moves: [Bearing], country: Country, home: Cell) -> Bool {
+  is_on_a_road(position_after(moves), country, home)
+    and (moves.is_empty() or keeps_to_roads(moves[..moves.size - 1], country, home))
+}
+
+pub proof fn begins_on_roads(moves: [Bearing], miles: Int, country: Country, home: Cell) {
+  require 0 <= miles <= moves.size
+  claim if keeps_to_roads(moves, country, home) { keeps_to_roads(moves[..miles], country, home) }
+
+  if miles < moves.size {
+    begins_on_roads(moves[..moves.size - 1], miles, country, home)
+  }
+}
+
 pub spec fn is_on_land(offset: Offset, country: Country, home: Cell) -> Bool {
   any district in country.districts { lies_at(district, home, offset) }
 }

@@ -3,7 +3,8 @@ import ./customs { Custom, Topic }
 import ./grid { Bearing, Cell, Offset }
 import ./records { Border, Country, District, Place, has_one_record_per_cell }
 import ./roads {
-  a_mile_on, is_full_view, is_named_from_near_side, is_on_a_road, is_on_land, position,
+  a_mile_on, begins_on_roads, is_full_view, is_named_from_near_side, is_on_a_road, is_on_land,
+  keeps_to_roads, position, position_after,
 }
 
 pub type Stretch = crossroads | lane(Bearing) | border(Bearing)
@@ -153,6 +154,7 @@ pub fn walk(country: Country, home: Cell, moves: [Bearing]) -> List<Scene> {
   claim every scene in result { is_on_a_road(position(scene.spot), country, home) }
 
   // She stops early only where the next move has no road.
+  claim (result.size > moves.size) == keeps_to_roads(moves, country, home)
   claim if 0 < result.size <= moves.size {
     last = result.size - 1
     not is_on_a_road(a_mile_on(position(result[last].spot), moves[last]), country, home)
@@ -162,11 +164,14 @@ pub fn walk(country: Country, home: Cell, moves: [Bearing]) -> List<Scene> {
   var scenes: List<Scene> = [here]
   for miles, bearing in moves {
     invariant scenes.size == miles + 1 and scenes[miles].spot == here.spot
+    invariant position(here.spot) == position_after(moves[..miles])
+    invariant keeps_to_roads(moves[..miles], country, home)
     invariant is_on_land(here.spot.offset, country, home)
     invariant every mile in 1..scenes.size {
       position(scenes[mile].spot) == a_mile_on(position(scenes[mile - 1].spot), moves[mile - 1])
     }
 
+    proof begins_on_roads(moves, miles + 1, country, home)
     here = next_scene(country, home, here.spot, bearing) else break
     scenes.push(here)
   }

@@ -4,6 +4,7 @@ import ./clues { candidates, noted }
 import ./customs { Topic }
 import ./grid { Bearing, Cell }
 import ./records { Country, District, has_one_record_per_cell }
+import ./roads { keeps_to_roads }
 import ./scenes { walk }
 
 pub const short_walk = 5  // In miles.
@@ -17,19 +18,67 @@ pub spec fn is_fair(country: Country, start: Start) -> Bool {
     and candidates(country, noted(walk(country, start.home, start.telling_walk))) == [start.home]
 }
 
+// Whether she could take this walk, and would then know where she woke.
+spec fn gives_away(country: Country, home: Cell, moves: [Bearing]) -> Bool {
+  keeps_to_roads(moves, country, home)
+    and candidates(country, noted(walk(country, home, moves))) == [home]
+}
+
+spec fn has_a_shortest_walk(country: Country, start: Start) -> Bool {
+  gives_away(country, start.home, start.telling_walk) and every moves: List<Bearing> {
+    if moves.size < start.telling_walk.size { not gives_away(country, start.home, moves) }
+  }
+}
+
 // Every walk that's a mile longer than one of these.
 fn lengthened(country: Country, home: Cell, walks: [List<Bearing>]) -> List<List<Bearing>> {
+  claim every moves in result {
+    any shorter in walks { moves.size == shorter.size + 1 }
+  }
+
+  claim every moves: List<Bearing> {
+    if moves.size > 0
+        and walks.has(moves[..moves.size - 1])
+        and keeps_to_roads(moves, country, home) {
+      result.has(moves)
+    }
+  }
+
   longer = walks.flat_map(moves => Bearing.all.map(bearing => moves + [bearing]))
+  prove every moves in walks {
+    every bearing: Bearing {
+      any other in longer { other == moves + [bearing] }
+    }
+  }
+
+  prove every moves: List<Bearing> {
+    if moves.size > 0 and walks.has(moves[..moves.size - 1]) { longer.has(moves) }
+  } by {
+    prove moves == moves[..moves.size - 1] + [moves[moves.size - 1]]
+  }
+
   longer.filter(moves => walk(country, home, moves).size > moves.size)
 }
 
 // This is none if no short walk would tell `home` from every other district.
 fn fair_start(country: Country, home: Cell) -> Start? {
   claim if result is some(start) { start.home == home and is_fair(country, start) }
+  claim if result is some(start) { has_a_shortest_walk(country, start) }
+  claim every moves: List<Bearing> {
+    if moves.size <= 5 and gives_away(country, home, moves) { result is not none }
+  }
 
   var walks: List<List<Bearing>> = [[]]
   for miles in 0..=short_walk {
     invariant every moves in walks { moves.size == miles }
+    invariant every moves in walks { miles == 0 or keeps_to_roads(moves, country, home) }
+    invariant every moves: List<Bearing> {
+      if moves.size == miles and keeps_to_roads(moves, country, home) { walks.has(moves) }
+    }
+
+    invariant every moves: List<Bearing> {
+      if moves.size < miles { not gives_away(country, home, moves) }
+    }
 
     for moves in walks {
       if candidates(country, noted(walk(country, home, moves))) == [home] {
@@ -71,6 +120,7 @@ fn count_twins(country: Country, district: District) -> Int {
 // A start for each morning of a tour, from the easiest to the hardest.
 pub fn choose_starts(country: Country) -> List<Start> {
   claim every start in result { is_fair(country, start) }
+  claim every start in result { has_a_shortest_walk(country, start) }
 
   // There are five, unless fewer districts than that are fair.
   claim result.size
