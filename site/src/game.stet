@@ -13,7 +13,7 @@ import ./rules/tour { CountryNumber, Journal, largest_number }
 
 const step_time = 1200ms  // This matches --step-time in style.css.
 
-live journal = storage.slot("journal", Journal {})
+live journal = storage.slot("journal", Journal())
 
 // This is the country for an address that doesn't name one.
 var usual_number = @journal.value.tours.last()?.country else any_number()
@@ -50,7 +50,7 @@ pub fn play(act: Act) {
   (visited, records, home) = (@number, @country, @start.home)
   @journal.change(it => {
     var changed = it.tour(visited)
-    changed.today.apply(act, records, home)
+    changed.play(act, records, home)
     it.record(changed)
   })
 }

@@ -28,3 +28,10 @@ test "the journal forgets the tour that has gone longest unplayed" {
   countries = journal.tours.map(tour => tour.country)
   expect countries.size == 50 and countries[0] == 3 and countries[48..] == [1, 51]
 }
+
+test "a journal that was saved with too many tours is cut down to the latest 50" {
+  var journal = Journal { tours: List.filled_by(60, i => Tour { country: i + 1 }) }
+  journal.record(Tour { country: 3 })
+  countries = journal.tours.map(tour => tour.country)
+  expect countries.size == 50 and countries[0] == 12 and countries[48..] == [60, 3]
+}
