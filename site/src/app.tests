@@ -1,4 +1,4 @@
-import test_tabs { css, open_tab, wait }
+import test_tabs { BrowserTab, css, open_blank_tab, open_tab, wait }
 import ./looking { bright_districts, guess, stroll }
 
 with test_tabs
@@ -72,6 +72,52 @@ test "a damaged journal doesn't stop the game" {
   tab.reload()
   stroll(tab, [:east])
   expect tab.is_visible("11 miles before dark")
+}
+
+fn with_saved_tour(fields: Str) -> BrowserTab {
+  tab = open_blank_tab()
+  tab.store(
+    :local,
+    "journal",
+    `{"tours":[{"country":8,"today":{"moves":["east"]}},{"country":7,` + fields + "}]}",
+  )
+  tab.visit("/?country=7")
+  tab
+}
+
+// A day that ended with a pin in Kireth, where she wakes on the first morning.
+const in_kireth = `{"pin":{"column":3,"row":1},"is_over":true}`
+
+test "a saved day that couldn't have been played starts over, and other tours are kept" {
+  set_time_limit(120s)
+  tab = with_saved_tour(
+    each(
+      `"past":[{},{},{},{},{},{},{}]`,
+      `"today":{"moves":["east","north","east"]}`,
+      `"today":{"pin":{"column":-1,"row":0},"is_over":true}`,
+    )
+  )
+  expect tab.texts(css(".progress")) == ["Morning 1 of 5 · 0 points"]
+  expect tab.is_visible("12 miles before dark") and tab.count(css(".walk:enabled")) == 4
+
+  stroll(tab, [:east])
+  guess(tab, "Kireth")
+  tab.reload()
+  expect tab.texts(css(".progress")) == ["Morning 1 of 5 · 100 points"]
+  tab.visit("/?country=8")
+  expect tab.is_visible("11 miles before dark")
+}
+
+test "the guesses before an impossible day still stand" {
+  tab = with_saved_tour(`"past":[` + in_kireth + `],"today":{"moves":["east","north"]}`)
+  expect tab.texts(css(".progress")) == ["Morning 2 of 5 · 100 points"]
+  expect tab.count(css(".walk:enabled")) == 4
+}
+
+test "a saved tour of seven days ends with its fifth" {
+  tab = with_saved_tour(`"past":[` + List.filled(7, Text(in_kireth)).join(",") + "]")
+  expect tab.texts(css(".progress")) == ["Morning 5 of 5 · 100 points"]
+  expect tab.texts(css(".verdict")) == ["No, she woke in Esia. 0 points"]
 }
 
 test "she can still walk when nothing can be saved" {

@@ -23,8 +23,8 @@ pub live country = invent(@number)
 pub live chart = survey(@country)
 pub live starts = choose_starts(@country)
 
-pub live tour = @journal.value.tour(@number)
-pub live morning = min(@tour.past.size, @starts.size - 1)
+pub live tour = @journal.value.resume(@number, @country, @starts)
+pub live morning = @tour.past.size
 pub live day = @tour.today
 pub live start = @starts[@morning]
 pub live scenes = walk(@country, @start.home, @day.moves)
@@ -47,21 +47,13 @@ pub fn first_seen(clue: Clue) -> Size {
 
 // This works on the newest saved tour, which another tab may have changed.
 pub fn play(act: Act) {
-  (visited, records, home) = (@number, @country, @start.home)
-  @journal.change(it => {
-    var changed = it.tour(visited)
-    changed.play(act, records, home)
-    it.record(changed)
-  })
+  (visited, records, homes) = (@number, @country, @starts)
+  @journal.change(it => it.play(act, visited, records, homes))
 }
 
 pub fn next_morning() {
-  (visited, mornings) = (@number, @starts.size)
-  @journal.change(it => {
-    var changed = it.tour(visited)
-    changed.sleep(mornings)
-    it.record(changed)
-  })
+  (visited, records, homes) = (@number, @country, @starts)
+  @journal.change(it => it.sleep(visited, records, homes))
 }
 
 // One mile has to end before the next begins, so that no scene goes by unseen.

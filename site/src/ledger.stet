@@ -14,7 +14,7 @@ Entry is fields.Fields
 
 var is_open = false
 
-live finished_days = game.tour.finished_days().first_items(game.starts.size).list()
+live finished_days = game.tour.finished_days()
 
 live entries = List.filled_by(@finished_days.size, morning => {
   (day, home) = (@finished_days[morning], game.starts[morning].home)

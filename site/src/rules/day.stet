@@ -3,6 +3,7 @@ import json { Json }
 import ./customs { Custom }
 import ./grid { Bearing, Cell }
 import ./records { Country, District }
+import ./roads { keeps_to_roads }
 import ./scenes { walk }
 import ./starts { short_walk }
 
@@ -29,7 +30,20 @@ pub Day is Json
 
 pub fn Day.new() -> Day { Day {} }
 
+// A saved day can say anything. One that was really played keeps to the roads, and pins no water.
+pub fn Day.is_possible(self, country: Country, home: Cell) -> Bool {
+  claim result
+    == ((@moves.is_empty() or keeps_to_roads(@moves, country, home))
+      and if @pin is some(pin) { country.cells().has(pin) })
+
+  if @pin is some(pin) and not country.cells().has(pin) { return false }
+  @moves.is_empty() or walk(country, home, @moves).size > @moves.size
+}
+
 pub fn Day.can_step(self, bearing: Bearing, country: Country, home: Cell) -> Bool {
+  claim result
+    == (not @is_over and @moves.size < 12 and keeps_to_roads(@moves + [bearing], country, home))
+
   if @is_over or @moves.size >= daylight { return false }
   moves = @moves + [bearing]
   walk(country, home, moves).size > moves.size
@@ -41,6 +55,8 @@ pub fn Day.apply(edit self, act: Act, country: Country, home: Cell) {
 
   // Nor can a mile be taken back.
   claim @moves.starts_with(old @moves)
+
+  claim if old @is_possible(country, home) { @is_possible(country, home) }
 
   if @is_over { return }
   match act {

@@ -2,8 +2,8 @@
 // saved, since a country can be invented again from its number.
 import json { Json }
 import ./day { Act, Day }
-import ./grid { Cell }
 import ./records { Country }
+import ./starts { Start }
 
 pub const largest_number = 999_999
 const tours_kept = 50
@@ -30,15 +30,49 @@ pub fn Tour.finished_days(self) -> List<Day> {
   if @today.is_over { @past + [@today] } else { @past }
 }
 
-pub fn Tour.play(edit self, act: Act, country: Country, home: Cell) {
-  claim @country == old @country and identical(@past, old @past)
-  claim if old @today.is_over { identical(self, old self) }
+// Whether these days could have been played to their ends, on the first mornings of a tour.
+spec fn were_played(days: [Day], country: Country, starts: [Start]) -> Bool {
+  days.size <= starts.size and every morning in 0..days.size {
+    days[morning].is_over and days[morning].is_possible(country, starts[morning].home)
+  }
+}
 
-  @today.apply(act, country, home)
+spec fn Tour.is_possible(self, country: Country, starts: [Start]) -> Bool {
+  @past.size < starts.size
+    and were_played(@past, country, starts)
+    and @today.is_possible(country, starts[@past.size].home)
+}
+
+// What's saved may have been edited or damaged. This keeps as much as could have been played.
+fn Tour.salvaged(self, country: Country, starts: [Start]) -> Tour {
+  require starts.size > 0
+  claim result.country == @country and result.is_possible(country, starts)
+  claim if @is_possible(country, starts) { identical(result, self) }
+
+  // Damage to one day doesn't reopen the guesses before it.
+  claim every count in 0..=@past.size {
+    if were_played(@past[..count], country, starts) {
+      result.finished_days().starts_with(@past[..count])
+    }
+  }
+
+  var morning = 0
+  while morning < min(@past.size, starts.size - 1) {
+    invariant 0 <= morning <= min(@past.size, starts.size - 1)
+      and were_played(@past[..morning], country, starts)
+
+    day = @past[morning]
+    if not (day.is_over and day.is_possible(country, starts[morning].home)) { break }
+    morning += 1
+  }
+
+  last = @past.get(morning) else @today
+  today = if last.is_possible(country, starts[morning].home) { last } else { Day() }
+  Tour { ..self, past: @past[..morning].list(), today }
 }
 
 // This does nothing before the guess, or on the last of the mornings.
-pub fn Tour.sleep(edit self, mornings: Size) {
+fn Tour.sleep(edit self, mornings: Size) {
   claim @country == old @country and @finished_days() == old @finished_days()
   claim if old @today.is_over and old @past.size + 1 < mornings {
     @past == old @past + [old @today] and @today == Day()
@@ -51,7 +85,7 @@ pub fn Tour.sleep(edit self, mornings: Size) {
 
 pub fn Journal.new() -> Journal { Journal {} }
 
-pub fn Journal.tour(self, country: CountryNumber) -> Tour {
+fn Journal.tour(self, country: CountryNumber) -> Tour {
   claim result.country == country
   claim if @tours.any(tour => tour.country == country) {
     @tours.has(result)
@@ -68,11 +102,43 @@ spec fn keeps_other_tours(before: Journal, after: Journal, country: Int) -> Bool
   after.tours.size > 0 and after.tours[..after.tours.size - 1] == others[max(0, others.size - 49)..]
 }
 
-pub fn Journal.record(edit self, take tour: Tour) {
+fn Journal.record(edit self, take tour: Tour) {
   claim @tours.last() == old tour and @tour(old tour.country) == old tour
   claim keeps_other_tours(old self, self, old tour.country)
 
   @tours.retain(other => other.country != tour.country)
   @tours.push(tour)
   if @tours.size > tours_kept { @tours.remove_range(0, @tours.size - tours_kept) }
+}
+
+// The tour to go on with, in the country that has this number, these records and these starts.
+pub fn Journal.resume(self, number: CountryNumber, country: Country, starts: [Start]) -> Tour {
+  require starts.size > 0
+  claim result.country == number and result.is_possible(country, starts)
+  claim if @tour(number).is_possible(country, starts) { identical(result, @tour(number)) }
+
+  @tour(number).salvaged(country, starts)
+}
+
+pub fn Journal.play(edit self, act: Act, number: CountryNumber, country: Country, starts: [Start]) {
+  require starts.size > 0
+  spec before = old @resume(number, country, starts)
+  claim @resume(number, country, starts).past == before.past
+  claim if before.today.is_over { @resume(number, country, starts) == before }
+  claim @tour(number).is_possible(country, starts) and keeps_other_tours(old self, self, number)
+
+  var tour = @resume(number, country, starts)
+  tour.today.apply(act, country, starts[tour.past.size].home)
+  @record(tour)
+}
+
+pub fn Journal.sleep(edit self, number: CountryNumber, country: Country, starts: [Start]) {
+  require starts.size > 0
+  claim @resume(number, country, starts).finished_days()
+    == old @resume(number, country, starts).finished_days()
+  claim @tour(number).is_possible(country, starts) and keeps_other_tours(old self, self, number)
+
+  var tour = @resume(number, country, starts)
+  tour.sleep(starts.size)
+  @record(tour)
 }
