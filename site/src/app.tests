@@ -120,6 +120,37 @@ test "a saved tour of seven days ends with its fifth" {
   expect tab.texts(css(".verdict")) == ["No, she woke in Esia. 0 points"]
 }
 
+// A tab that's frozen in the background doesn't hear what another one saves.
+fn save_unheard(tab: BrowserTab, fields: Str) {
+  tab.store(:local, "journal", `{"tours":[{"country":7,` + fields + "}]}", is_heard: false)
+}
+
+test "a tab that has fallen a morning behind can't walk or guess in the new one" {
+  tab = open_tab("/?country=7")
+  tab.click("Kireth")
+  save_unheard(tab, `"past":[` + in_kireth + `],"today":{"pin":{"column":3,"row":6}}`)
+  tab.click(each("She woke in Kireth", "Walk east"))
+  tab.reload()
+  expect tab.texts(css(".progress")) == ["Morning 2 of 5 · 100 points"]
+  expect tab.texts(css(".daylight, .declare")) == ["12 miles before dark", "She woke in Joris"]
+}
+
+test "the guess is the district on the button, even if another tab has moved the pin" {
+  tab = open_tab("/?country=7")
+  tab.click("Kireth")
+  save_unheard(tab, `"today":{"pin":{"column":3,"row":6}}`)
+  tab.click("She woke in Kireth")
+  expect tab.texts(css(".verdict")) == ["Yes! She woke in Kireth. 100 points"]
+}
+
+test "a tab that missed the guess can't make another" {
+  tab = open_tab("/?country=7")
+  tab.click("Joris")
+  save_unheard(tab, `"today":` + in_kireth)
+  tab.click("She woke in Joris")
+  expect tab.texts(css(".verdict")) == ["Yes! She woke in Kireth. 100 points"]
+}
+
 test "she can still walk when nothing can be saved" {
   tab = open_tab("/?country=7")
   tab.set_storage_full(true)

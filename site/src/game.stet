@@ -47,8 +47,8 @@ pub fn first_seen(clue: Clue) -> Size {
 
 // This works on the newest saved tour, which another tab may have changed.
 pub fn play(act: Act) {
-  (visited, records, homes) = (@number, @country, @starts)
-  @journal.change(it => it.play(act, visited, records, homes))
+  (showing, visited, records, homes) = (@morning, @number, @country, @starts)
+  @journal.change(it => it.play(act, showing, visited, records, homes))
 }
 
 pub fn next_morning() {

@@ -140,7 +140,7 @@ view Tools() {
     <button
       class="primary declare"
       disabled={game.day.pin is none or game.step.running}
-      on.click={game.play(:declare)}
+      on.click={if game.day.pin is some(pin) { game.play(:declare(pin)) }}
     >
       if game.day.pin is some(pin) {
         "She woke in {game.country.name_of(pin)}"

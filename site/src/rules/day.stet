@@ -13,7 +13,7 @@ pub const points_per_extra_mile = 5
 pub const next_door_points = 25
 
 // All that a player can do in a day.
-pub type Act = step(Bearing) | tick(Custom) | cross_out(Cell) | rub_out | pin(Cell) | declare
+pub type Act = step(Bearing) | tick(Custom) | cross_out(Cell) | rub_out | pin(Cell) | declare(Cell)
 
 // `ticked` and `crossed_out` are her pencil marks in the atlas, and may well be wrong.
 pub type Day {
@@ -56,6 +56,20 @@ pub fn Day.apply(edit self, act: Act, country: Country, home: Cell) {
   // Nor can a mile be taken back.
   claim @moves.starts_with(old @moves)
 
+  // A mile is added just when she steps along a road by daylight.
+  claim if act is :step(bearing) and old @can_step(bearing, country, home) {
+    @moves == old @moves + [bearing]
+  } else {
+    @moves == old @moves
+  }
+
+  // The day ends just when she names a district, and that district is her guess.
+  claim if act is :declare(cell) and country.cells().has(cell) and not old @is_over {
+    @is_over and @pin == cell
+  } else {
+    @is_over == old @is_over
+  }
+
   claim if old @is_possible(country, home) { @is_possible(country, home) }
 
   if @is_over { return }
@@ -70,7 +84,7 @@ pub fn Day.apply(edit self, act: Act, country: Country, home: Cell) {
     :cross_out(cell) => @crossed_out.push(cell)
     :rub_out => (@ticked, @crossed_out) = ([], [])
     :pin(cell) => if country.cells().has(cell) { @pin = cell }
-    :declare => @is_over = @pin is not none
+    :declare(cell) => if country.cells().has(cell) { (@pin, @is_over) = (cell, true) }
   }
 }
 

@@ -21,9 +21,9 @@ test "a step off the road costs nothing, and nightfall ends the walk" {
 }
 
 test "a guess needs a pin on land" {
-  expect not day_in_arn([:declare]).is_over
-  expect not day_in_arn([:pin(Cell(1, 1)), :declare]).is_over
-  expect day_in_arn([:pin(bel), :declare, :pin(arn)]).pin == bel
+  expect day_in_arn([:pin(Cell(1, 1))]).pin is none
+  expect not day_in_arn([:pin(bel), :declare(Cell(1, 1))]).is_over
+  expect day_in_arn([:pin(cor), :declare(bel), :pin(arn)]).pin == bel
 }
 
 test "points" {

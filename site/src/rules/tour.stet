@@ -120,15 +120,26 @@ pub fn Journal.resume(self, number: CountryNumber, country: Country, starts: [St
   @tour(number).salvaged(country, starts)
 }
 
-pub fn Journal.play(edit self, act: Act, number: CountryNumber, country: Country, starts: [Start]) {
+// An act is for the `morning` that was showing, and is dropped if another tab has moved on since.
+pub fn Journal.play(
+  edit self,
+  act: Act,
+  morning: Size,
+  number: CountryNumber,
+  country: Country,
+  starts: [Start],
+) {
   require starts.size > 0
   spec before = old @resume(number, country, starts)
   claim @resume(number, country, starts).past == before.past
-  claim if before.today.is_over { @resume(number, country, starts) == before }
+  claim if before.today.is_over or before.past.size != morning {
+    @resume(number, country, starts) == before
+  }
+
   claim @tour(number).is_possible(country, starts) and keeps_other_tours(old self, self, number)
 
   var tour = @resume(number, country, starts)
-  tour.today.apply(act, country, starts[tour.past.size].home)
+  if tour.past.size == morning { tour.today.apply(act, country, starts[morning].home) }
   @record(tour)
 }
 

@@ -1,9 +1,6 @@
 import ./samples { arn, tiny_country }
 
-fn guess(edit tour: Tour) {
-  tour.today.apply(:pin(arn), tiny_country(), arn)
-  tour.today.apply(:declare, tiny_country(), arn)
-}
+fn guess(edit tour: Tour) { tour.today.apply(:declare(arn), tiny_country(), arn) }
 
 test "a morning can't be skipped, and there's none after the last" {
   var tour = Tour { country: 1 }
