@@ -2,6 +2,8 @@
 import test_tabs { BrowserTab, css, wait }
 import ./rules/customs { Crop, Custom, Ending, Fence, Roof }
 import ./rules/grid { Bearing }
+import ./rules/records { Border }
+import ./rules/scenes { Sight }
 
 // The customs that are pictured inside an element, in the order of the topics.
 pub fn drawn_customs(tab: BrowserTab, within: Str) -> List<Custom> {
@@ -14,6 +16,19 @@ pub fn drawn_customs(tab: BrowserTab, within: Str) -> List<Custom> {
     + crops.map(it => Custom.crop(it))
     + fences.map(it => Custom.fence(it))
     + endings.map(it => Custom.ending(it))
+}
+
+// The same, followed by any borders.
+pub fn drawn_sights(tab: BrowserTab, within: Str) -> List<Sight> {
+  var sights = drawn_customs(tab, within).map(it => Sight.custom(it))
+  for border in Border.all {
+    for side in Bearing.all {
+      is_drawn = tab.count(css("{within} .border-{border.name}.side-{side.name}")) > 0
+      if is_drawn { sights.push(:border(side, border)) }
+    }
+  }
+
+  sights
 }
 
 pub fn stroll(tab: BrowserTab, moves: [Bearing]) {

@@ -1,0 +1,194 @@
+// Plays long walks, noting what's pictured at each mile, and works out the review from those notes
+// and the records alone. It uses none of the game's own scenes, clues or wording.
+import test_tabs { BrowserTab, css, open_blank_tab }
+import ../invention/country { invent }
+import ../looking { bright_districts, drawn_sights, guess, stroll }
+import ../rules/grid { Bearing }
+import ../rules/records { District }
+import ../rules/scenes { Sight }
+
+with test_tabs
+
+// `east` and `south` count districts from home, and `picture` is all that was in view at the time.
+data Note { east: Int, south: Int, sight: Sight, picture: List<Sight>, mile: Int }
+
+fn recorded_sights(district: District) -> List<Sight> {
+  [
+    :custom(:roof(district.roof)),
+    :custom(:crop(district.crop)),
+    :custom(:fence(district.fence)),
+    :custom(:ending(district.ending)),
+    :border(:north, district.borders.north),
+    :border(:east, district.borders.east),
+    :border(:south, district.borders.south),
+    :border(:west, district.borders.west),
+  ]
+}
+
+fn districts_away(district: District, from: District) -> (Int, Int) {
+  (district.cell.column - from.cell.column, district.cell.row - from.cell.row)
+}
+
+fn Note.fits(self, home: District, districts: [District]) -> Bool {
+  districts.any(
+    it => districts_away(it, home) == (@east, @south) and recorded_sights(it).has(@sight)
+  )
+}
+
+fn Note.label(self) -> Text {
+  match @sight {
+    :custom(custom) => custom.label()
+    :border(side, :open) => "Open country to the {side.name}"
+    :border(side, :river) => "A river to the {side.name}"
+    :border(side, :mountains) => "Mountains to the {side.name}"
+    :border(side, :shore) => "The shore to the {side.name}"
+  }
+}
+
+table heading(east: Int, south: Int) -> Str {
+  0  | 0  => "Where she woke"
+  0  | -1 => "1 district north"
+  1  | 0  => "1 district east"
+  0  | 1  => "1 district south"
+  -1 | 0  => "1 district west"
+  1  | -1 => "1 north, 1 east"
+  1  | 1  => "1 south, 1 east"
+  -1 | 1  => "1 south, 1 west"
+  -1 | -1 => "1 north, 1 west"
+  -2 | 0  => "2 districts west"
+  -2 | 1  => "1 south, 2 west"
+  _  | _  => "None of these walks goes there"
+}
+
+fn bearings(route: Str) -> List<Bearing> {
+  route.bytes.filter_map(letter => Bearing.all.first_where(it => it.name[0] == letter))
+}
+
+fn wake(number: Int, morning: Size) -> BrowserTab {
+  // Every island grows from this cell.
+  past = List.filled(morning - 1, Text(`{"pin":{"column":4,"row":3},"is_over":true}`)).join(",")
+  tab = open_blank_tab()
+  tab.store(:local, "journal", `{"tours":[{"country":` + "{number}" + `,"past":[` + past + "]}]}")
+  tab.visit("/?country={number}")
+  tab
+}
+
+fn take_notes(
+  tab: BrowserTab,
+  home: District,
+  districts: [District],
+  moves: [Bearing],
+) -> List<Note> {
+  var notes = List<Note>(), miles_east = 0, miles_south = 0
+  for mile in 0..=moves.size {
+    if mile > 0 {
+      stroll(tab, [moves[mile - 1]])
+      miles_east += moves[mile - 1].across
+      miles_south += moves[mile - 1].down
+    }
+
+    // A border is two miles from two crossroads, and counts for the one that's nearer home.
+    within_reach = districts.filter(it => {
+      away = districts_away(it, home)
+      (4 * away.0 - miles_east).abs() + (4 * away.1 - miles_south).abs() <= 2
+    })
+
+    here = within_reach.min_by(it => it.cell.distance_to(home.cell)) else panic("she's at sea")
+    (east, south) = districts_away(here, home)
+
+    picture = drawn_sights(tab, ".here")
+    expect not picture.is_empty() and picture.all(sight => recorded_sights(here).has(sight))
+    for sight in picture {
+      is_known = notes.any(it => it.east == east and it.south == south and it.sight == sight)
+      if not is_known { notes.push(Note { east, south, sight, picture, mile }) }
+    }
+
+    expect tab.count(css(".note")) == notes.size
+  }
+
+  notes
+}
+
+fn expect_review(tab: BrowserTab, notes: [Note], districts: [District]) {
+  expect tab.count(css(".clue")) == notes.size
+
+  var before = districts.list()
+  for i, note in notes {
+    after = before.filter(it => note.fits(it, districts))
+    card = ".review li:nth-child({i + 1}) .clue"
+    expect tab.texts(css("{card} .what, {card} small, {card} .count")) == [
+      "{i + 1}. {note.label()}",
+      "{heading(note.east, note.south)}",
+      "{before.size} → {after.size}",
+    ]
+    expect drawn_sights(tab, card) == [note.sight]
+    expect tab.attribute(css("{card} .before"), "width") == "{before.size}"
+    expect tab.attribute(css("{card} .after"), "width") == "{after.size}"
+
+    tab.click(css(card))
+    expect drawn_sights(tab, ".here") == note.picture
+    expect tab.count(css(".hours .lit")) == 12 - note.mile
+    expect bright_districts(tab) == after.map(it => it.name)
+
+    ruled_out = before.filter(it => not after.has(it))
+    expect tab.count(css(".cross")) == ruled_out.size
+    for district in ruled_out {
+      at = tab.attribute(css(".lettering", text: district.name), "transform") else panic("no name")
+      expect tab.count(css(".cross[transform='{at}']")) == 1
+    }
+
+    left = if after is [only] { "only {only.name}" } else { "{after.size}" }
+    how_many = if ruled_out.is_empty() { "no more" } else { "{ruled_out.size} district" }
+    tally = tab.texts(css(".tally"))[0]
+    expect tally.starts_with("{heading(note.east, note.south)}: {note.label().lower_ascii()}. ")
+    expect tally.contains("rules out {how_many}") and tally.ends_with("leaves {left}.")
+    before = after
+  }
+}
+
+fn walk_and_review(number: Int, morning: Size, woke_in: Str, route: Str) -> BrowserTab {
+  districts = invent(number).districts
+  home = districts.first_where(it => it.name == woke_in) else panic("there's no such district")
+  tab = wake(number, morning)
+  notes = take_notes(tab, home, districts, bearings(route))
+  guess(tab, woke_in)
+  expect tab.has_text(css(".verdict"), "Yes!")
+  expect_review(tab, notes, districts)
+  tab
+}
+
+test "round two corners, and over a pass from its far side" {
+  set_time_limit(120s)
+  tab = walk_and_review(999_999, 5, "Joris", "ssss wwww nnnn")
+  expect tab.texts(css(".clue:has(.border-mountains.side-south) small")).last() == "1 district west"
+}
+
+test "over a river from its far side, and back onto the same bridge" {
+  set_time_limit(120s)
+  tab = walk_and_review(12, 1, "Roswen", "wwww nnnn eee w")
+  expect tab.texts(css(".clue:has(.border-river.side-west) small")).last() == "1 district north"
+}
+
+test "round a bay, to a shore that faces home" {
+  set_time_limit(120s)
+  tab = walk_and_review(4321, 2, "Melney", "eeee ssss ww ee")
+  expect tab.texts(css(".clue:has(.border-shore.side-west) small")) == ["1 south, 1 east"]
+}
+
+test "round a corner, and away from home" {
+  set_time_limit(120s)
+  tab = walk_and_review(4321, 3, "Mara", "nnnn eeee nn")
+  expect tab.texts(css(".clue small")).last() == "1 north, 1 east"
+}
+
+test "as far as she can get by dusk" {
+  set_time_limit(120s)
+  tab = walk_and_review(7, 4, "Calwen", "wwww wwww ssss")
+  expect tab.texts(css(".clue small")).last() == "1 south, 2 west"
+}
+
+test "out to one neighbor, back through home and on to another" {
+  set_time_limit(120s)
+  tab = walk_and_review(12, 2, "Elay", "nnn sss eeee n")
+  expect tab.texts(css(".clue small")).last() == "1 district east"
+}
