@@ -10,6 +10,9 @@ import ./review/review { Review }
 import ./road { Road }
 import ./scenery/rows { Tiles }
 
+// Nothing else saves, so no handler can get around the claims about the journal.
+claim never uses Storage.set except [game.play, game.next_morning]
+
 // The review takes her back to where she first saw each clue.
 live mile = if game.day.is_over {
   game.first_seen(replay.current.clue)

@@ -10,6 +10,32 @@ pub fn shows(scene: Scene, clue: Clue) -> Bool {
   scene.spot.offset == clue.offset and scene.sights.has(clue.sight)
 }
 
+// By the time that any clue is in view, she has seen all those that are listed before it.
+spec fn are_in_order(clues: [Clue], scenes: [Scene]) -> Bool {
+  every later in 0..clues.size {
+    every earlier in 0..later {
+      every mile in 0..scenes.size {
+        if shows(scenes[mile], clues[later]) {
+          any sooner in 0..=mile { shows(scenes[sooner], clues[earlier]) }
+        }
+      }
+    }
+  }
+}
+
+// The clues have all of the `finished` scenes, and nothing from those that she hasn't `reached`.
+spec fn is_noted_so_far(clues: [Clue], scenes: [Scene], finished: Int, reached: Int) -> Bool {
+  are_in_order(clues, scenes)
+    and every mile in 0..finished {
+      every sight in scenes[mile].sights {
+        clues.has(Clue { offset: scenes[mile].spot.offset, sight })
+      }
+    }
+    and every clue in clues {
+      any mile in 0..reached { shows(scenes[mile], clue) }
+    }
+}
+
 // All that came into view, in the order that it first did.
 pub fn noted(scenes: [Scene]) -> List<Clue> {
   claim every clue in result {
@@ -24,9 +50,15 @@ pub fn noted(scenes: [Scene]) -> List<Clue> {
     every earlier in 0..later { result[earlier] != result[later] }
   }
 
+  claim are_in_order(result, scenes)
+
   var clues = List<Clue>()
-  for scene in scenes {
+  for mile, scene in scenes {
+    invariant is_noted_so_far(clues, scenes, mile, mile)
+
     for sight in scene.sights {
+      invariant is_noted_so_far(clues, scenes, mile, mile + 1)
+
       clue = Clue { offset: scene.spot.offset, sight }
       if not clues.has(clue) { clues.push(clue) }
     }

@@ -105,6 +105,12 @@ pub fn Day.points(self, home: Cell) -> Int {
   // However long she takes, being right is worth more than any wrong guess.
   claim if @pin == home { 65 <= result <= 100 } else { 0 <= result <= 25 }
 
+  claim result == match @pin {
+    some(pin) if pin == home => min(100, 125 - 5 * @moves.size)
+    some(pin) if pin.is_beside(home) => 25
+    else => 0
+  }
+
   match @verdict(home) {
     :found => full_marks - points_per_extra_mile * max(0, @moves.size - short_walk)
     :next_door => next_door_points
