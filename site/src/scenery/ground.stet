@@ -7,10 +7,12 @@ pub view Hills(variety: Int) {
   live swell = variety.floor_mod(7) * 9
 
   <path
+    class="hill"
     d="M0 226C140 226 150 {160 + @swell} 300 {176 + @swell}S560 {240 - @swell} 690 {226 - @swell}S860 226 960 226V300H0Z"
     fill="#a3c0b2"
   />
   <path
+    class="hill"
     d="M0 250C120 250 150 {244 - @swell / 2} 270 {244 - @swell / 2}S440 262 560 250S700 {216 + @swell / 2} 780 {222 + @swell / 2}S880 250 960 250V300H0Z"
     fill="#96b88c"
   />

@@ -28,7 +28,7 @@ pub view Landscape(scene: Scene, seed: Int) {
 }
 
 view Standing(prop: Prop) {
-  <g transform="{moved_to(prop.at)} scale({prop.scale.to_fixed(3)})">
+  <g class="prop" transform="{moved_to(prop.at)} scale({prop.scale.to_fixed(3)})">
     match prop.thing {
       :house(roof) => <House roof={roof} variety={prop.variety}/>
       :crop_row(crop, tiles) => {
