@@ -1,4 +1,5 @@
-import ./samples { arn, tiny_country }
+import ./grid { Bearing }
+import ./samples { arn, bel, tiny_country }
 
 fn guess(edit tour: Tour) { tour.today.apply(:declare(arn), tiny_country(), arn) }
 
@@ -31,4 +32,28 @@ test "a journal that was saved with too many tours is cut down to the latest 50"
   journal.record(Tour { country: 3 })
   countries = journal.tours.map(tour => tour.country)
   expect countries.size == 50 and countries[0] == 12 and countries[48..] == [60, 3]
+}
+
+// The claims say nothing about a call that panics, so this looks for one.
+test "whatever was saved, the tour can be scored, played to its end and saved again" (
+  past: List<Day>,
+  today: Day,
+  acts: List<Act>,
+) {
+  country = tiny_country()
+  starts = [arn, bel].map(home => Start { home, telling_walk: [] })
+  var journal = Journal { tours: [Tour { country: 1, past, today }] }
+  for morning in 0..starts.size {
+    tour = journal.resume(1, country, starts)
+    if not tour.today.is_over and tour.today.moves.size < 12 {
+      expect Bearing.all.any(way => tour.today.can_step(way, country, starts[tour.past.size].home))
+    }
+
+    for act in acts + [:declare(arn)] { journal.play(act, morning, 1, country, starts) }
+    journal.sleep(1, country, starts)
+  }
+
+  days = journal.resume(1, country, starts).finished_days()
+  expect days.size == 2 and days.all(day => 0 <= day.points(arn) <= 100)
+  expect json.try_decode<Journal>(json.encode(journal)) == journal
 }
