@@ -103,3 +103,13 @@ pub proof fn never_misleads(country: Country, home: Cell, moves: [Bearing]) {
   require country.cells().has(home)
   claim every step in review(country, walk(country, home, moves)) { step.remaining.has(home) }
 }
+
+// A district can't be ruled out by a notebook that could have been filled there.
+pub proof fn stays_a_candidate(country: Country, home: Cell, moves: [Bearing], notebook: [Clue]) {
+  require country.cells().has(home)
+  claim if notebook == noted(walk(country, home, moves)) { candidates(country, notebook).has(home) }
+
+  prove every clue in noted(walk(country, home, moves)) {
+    could_see(country, home, clue.offset, clue.sight)
+  }
+}

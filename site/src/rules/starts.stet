@@ -1,6 +1,6 @@
 // Choosing where she wakes.
 import random
-import ./clues { candidates, noted }
+import ./clues { candidates, noted, stays_a_candidate }
 import ./customs { Topic }
 import ./grid { Bearing, Cell }
 import ./records { Country, District, has_one_record_per_cell }
@@ -191,4 +191,11 @@ pub proof fn has_no_double(country: Country, start: Start, other: Cell) {
   require is_fair(country, start) and country.cells().has(other) and other != start.home
   claim noted(walk(country, other, start.telling_walk))
     != noted(walk(country, start.home, start.telling_walk))
+
+  stays_a_candidate(
+    country,
+    other,
+    start.telling_walk,
+    noted(walk(country, start.home, start.telling_walk)),
+  )
 }
