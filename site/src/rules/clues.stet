@@ -54,8 +54,6 @@ pub fn noted(scenes: [Scene]) -> List<Clue> {
 
   var clues = List<Clue>()
   for mile, scene in scenes {
-    invariant is_noted_so_far(clues, scenes, mile, mile)
-
     for sight in scene.sights {
       invariant is_noted_so_far(clues, scenes, mile, mile + 1)
 

@@ -45,16 +45,9 @@ fn lengthened(country: Country, home: Cell, walks: [List<Bearing>]) -> List<List
   }
 
   longer = walks.flat_map(moves => Bearing.all.map(bearing => moves + [bearing]))
-  prove every moves in walks {
-    every bearing: Bearing {
-      any other in longer { other == moves + [bearing] }
-    }
-  }
 
   prove every moves: List<Bearing> {
     if moves.size > 0 and walks.has(moves[..moves.size - 1]) { longer.has(moves) }
-  } by {
-    prove moves == moves[..moves.size - 1] + [moves[moves.size - 1]]
   }
 
   longer.filter(moves => walk(country, home, moves).size > moves.size)

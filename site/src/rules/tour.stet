@@ -58,6 +58,7 @@ fn Tour.salvaged(self, country: Country, starts: [Start]) -> Tour {
 
   var morning = 0
   while morning < min(@past.size, starts.size - 1) {
+    // All the days before `morning` are kept.
     invariant 0 <= morning <= min(@past.size, starts.size - 1)
       and were_played(@past[..morning], country, starts)
 
