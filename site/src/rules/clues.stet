@@ -66,6 +66,8 @@ pub fn noted(scenes: [Scene]) -> List<Clue> {
 }
 
 fn fits(country: Country, home: Cell, clues: [Clue]) -> Bool {
+  claim result == every clue in clues { could_see(country, home, clue.offset, clue.sight) }
+
   clues.all(clue => could_see(country, home, clue.offset, clue.sight))
 }
 

@@ -43,18 +43,20 @@ spec fn Tour.is_possible(self, country: Country, starts: [Start]) -> Bool {
     and @today.is_possible(country, starts[@past.size].home)
 }
 
+// Damage to one day doesn't reopen the guesses before it.
+spec fn keeps_guesses(saved: Tour, kept: Tour, country: Country, starts: [Start]) -> Bool {
+  every count in 0..=saved.past.size {
+    days = saved.past[..count]
+    if were_played(days, country, starts) { kept.finished_days().starts_with(days) }
+  }
+}
+
 // What's saved may have been edited or damaged. This keeps as much as could have been played.
 fn Tour.salvaged(self, country: Country, starts: [Start]) -> Tour {
   require starts.size > 0
   claim result.country == @country and result.is_possible(country, starts)
   claim if @is_possible(country, starts) { identical(result, self) }
-
-  // Damage to one day doesn't reopen the guesses before it.
-  claim every count in 0..=@past.size {
-    if were_played(@past[..count], country, starts) {
-      result.finished_days().starts_with(@past[..count])
-    }
-  }
+  claim keeps_guesses(self, result, country, starts)
 
   var morning = 0
   while morning < min(@past.size, starts.size - 1) {
@@ -117,6 +119,7 @@ pub fn Journal.resume(self, number: CountryNumber, country: Country, starts: [St
   require starts.size > 0
   claim result.country == number and result.is_possible(country, starts)
   claim if @tour(number).is_possible(country, starts) { identical(result, @tour(number)) }
+  claim keeps_guesses(@tour(number), result, country, starts)
 
   @tour(number).salvaged(country, starts)
 }
