@@ -10,43 +10,52 @@ A tour is five mornings in one country, and the later ones are in districts that
 
 It's a web page of HTML and SVG, written in Stet. Stet's pages are experimental, and this one has only been tried in Chromium. These commands need Node 22.15 or later, and some tests need Chromium.
 
-    stet run --watch    # serves it at http://127.0.0.1:8080
+    stet run --watch       # serves it at http://127.0.0.1:8080
     stet prove
-    stet test
-    stet release        # writes the site to site/dist
+    stet test --scripts    # without --scripts, it leaves out the test of pixels
+    stet release           # writes the site to site/dist
 
 ## The rules that it keeps
 
-The proofs are about plain functions, and hold for calls that return. They rely on the helpers that look up a district, its neighbor and its border, which are only tested. No proof says what's drawn, so page tests read that back.
+The proofs are about the plain functions in rules/, and hold for calls that return. They stop at the page: that it passes them the right values, and draws their answers, is only tested. Nothing about inventing a country is proved either, and some proofs take it that no two districts share a place on the grid.
 
 **The scenery and the atlas come from the same records.**
-- Proved: on any walk, all that a scene lists as in sight is what the records give for that district.
-- Tested: a picture shows the customs that its scene lists and no others, and the right kind of border. The map's tints, symbols, rivers, ranges and coast match the records. Each step takes her one mile, along a road.
+- Proved: a walk starts at her own crossroads. Each move takes her a mile along a road in its direction, and she stops early only where there's no road. Each scene lists all that the records put at that spot, and nothing else. A border is the same spot from either side.
+- Tested: a picture has the customs that its scene lists and no others, and the right kind of border. The map's tints, symbols, rivers, ranges and coast match the records.
+- Tested by pixels: every roof, crop, fence and border can be seen on the road, in the notebook and in the review, and every custom in the legend too. Each matches an approved picture and differs from its rivals, a roof by its shape alone. That's on a wide screen in the morning, and not on a phone or at dusk.
 
 **She only wakes where a short walk singles out one district.**
-- Proved: every chosen start has a walk of at most five miles whose clues fit that district and no other. The same walk from any other district would fill her notebook differently. That's one walk, and not every walk, so a player may need more.
-- Tested: a country has five such starts, all different, and the walk that the review suggests is a shortest one.
+- Proved: every chosen start has a walk of at most five miles whose clues fit that district and no other, and no shorter walk would do. The same walk from any other district would fill her notebook differently. That's one walk, and not every walk, so a player may need more.
+- Proved: if five districts have such a walk, a tour has five starts, all different. They run from the fewest lookalikes to the most that any such district has, though two mornings may tie. A lookalike keeps the same four customs.
+- Tested: a country has five such districts, and no two of its districts share a place. The tests try a sample, and slow/every_country.stet has tried all 999,999.
 
 **The review uses exactly the clues that came into view.**
-- Proved: it has every sight of every scene that she passed, once for each district that it was in, and nothing else. Each step leaves just the districts that fit the clues so far, and never drops the one where she woke.
-- Tested: the page gives the review the scenes that it showed, the clues keep their order, and the cards, counts and map say what the review found. A quick second click can't hurry her past a scene.
+- Proved: it has every sight of every scene that she passed, once for each district that it was in, and nothing else. What she saw at an earlier mile comes first. Each step leaves just the districts that fit the clues so far, and never drops the one where she woke.
+- Tested: the cards, counts and map agree with notes taken from the screen at each mile, on long walks in four countries. Those turn corners, double back, and reach a pass, a river and a shore from the far side. A quick second click can't hurry her past a scene.
 
 **Customs spread from their birthplaces, slowed by mountains and rivers.** Crossing a border takes 10 years in open country, 30 at a river and 60 over mountains, and a district keeps whichever rival arrives first. This is only tested, against a slow model.
 
 **A guess is final.** The right district earns 100 points, less 5 for each mile after the fifth, and one that borders it earns 25.
-- Proved: no move changes a day after its guess, a day has at most 12 miles, and a right guess always beats a wrong one.
-- Tested: the exact points and totals, and that a tour survives a reload and a second tab.
+- Proved: a day earns just those points, has at most 12 miles, and ends only with a guess. Neither a move nor a new morning changes a finished day. Nor do they change another country's tour, except that only the latest 50 tours are kept. A move that was meant for another morning is dropped.
+- Checked by the compiler: the page saves only for a move or a new morning.
+- Tested: the totals, and that a tour survives a reload and a second tab. A tab that has fallen behind can't guess twice, or guess any district but the one on its button.
+
+**A saved tour can always be played on.** If it has a day that couldn't have been played, that day starts over. Any days after that one, after an unfinished one or after the fifth are dropped.
+- Proved: whatever was saved, the tour that's resumed has no more days than starts, each earlier day ended in a guess, every walk keeps to the roads and every pin is on land. The guesses before the damage stand, and a tour that was really played is resumed as it was.
+- Tested: such a tour loads and plays without a panic. A journal that can't be read at all is replaced by an empty one.
 
 ## The code
 
-It's all in site/src.
+The page is all in site/src.
 
 | Where | What |
 |-|-|
-| rules/ | The records, scenes, clues, starts and scoring. These have no vars or views, and hold all the claims. |
+| rules/ | The records, scenes, clues, starts and scoring. These have no vars or views, and hold all the proofs. roads.stet is only for the claims, and says again where the roads run. |
 | invention/ | Makes a country from its number. Links and saved tours hold only that number, so a change here, or to the choice of starts, changes what they mean. |
 | scenery/ | The pictures of the road. |
 | atlas/, review/ | The map, and what follows a guess. |
 | game.stet | The state of the game. The files beside it are the rest of the page. |
+
+test/pictures.mjs is the test of pixels, and says how to approve a new drawing. slow/every_country.stet takes minutes, so run it by hand after a change to invention/ or the scenes.
 
 It uses Stet's look, icons, tabs, dialog, toasts, shortcuts, zoomable and data_table. It leaves tooltips, since the only hover text is on the map's shapes, where SVG's own `<title>` serves.
