@@ -135,6 +135,33 @@ test "a tab that has fallen a morning behind can't walk or guess in the new one"
   expect tab.texts(css(".daylight, .declare")) == ["12 miles before dark", "She woke in Joris"]
 }
 
+test "a tab that's still on an earlier review can't skip a later one" {
+  tab = open_tab("/?country=7")
+  guess(tab, "Kireth")
+  save_unheard(tab, `"past":[` + in_kireth + `],"today":` + in_kireth)
+  tab.click("Next morning")
+  expect tab.texts(css(".progress")) == ["Morning 2 of 5 · 100 points"]
+  expect tab.texts(css(".verdict")) == ["No, she woke in Halney. 0 points"]
+}
+
+test "a tab that has fallen some miles behind doesn't walk on from a place that it isn't showing" {
+  tab = open_tab("/?country=7")
+  save_unheard(tab, `"today":{"moves":["east","east","east","east"]}`)
+  stroll(tab, [:north])
+  expect tab.texts(css(".daylight")) == ["8 miles before dark"]
+
+  // Now it has caught up.
+  stroll(tab, [:north])
+  expect tab.texts(css(".daylight")) == ["7 miles before dark"]
+}
+
+test "a tab that missed a tick doesn't rub it out by ticking the same custom" {
+  tab = open_tab("/?country=7")
+  save_unheard(tab, `"today":{"ticked":[{"fence":"slanted"}]}`)
+  tab.click("Slanted poles")
+  expect bright_districts(tab).size == 8
+}
+
 test "the guess is the district on the button, even if another tab has moved the pin" {
   tab = open_tab("/?country=7")
   tab.click("Kireth")
