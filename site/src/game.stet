@@ -47,13 +47,13 @@ pub fn first_seen(clue: Clue) -> Size {
 
 // This works on the newest saved tour, which another tab may have changed.
 pub fn play(act: Act) {
-  (showing, visited, records, homes) = (@morning, @number, @country, @starts)
-  @journal.change(it => it.play(act, showing, visited, records, homes))
+  (shown, visited, records, homes) = (@tour, @number, @country, @starts)
+  @journal.change(it => it.play(act, shown, visited, records, homes))
 }
 
 pub fn next_morning() {
-  (visited, records, homes) = (@number, @country, @starts)
-  @journal.change(it => it.sleep(visited, records, homes))
+  (shown, visited, records, homes) = (@tour, @number, @country, @starts)
+  @journal.change(it => it.sleep(shown, visited, records, homes))
 }
 
 // One mile has to end before the next begins, so that no scene goes by unseen.

@@ -2,6 +2,7 @@
 // saved, since a country can be invented again from its number.
 import json { Json }
 import ./day { Act, Day }
+import ./grid { Cell }
 import ./records { Country }
 import ./starts { Start }
 
@@ -124,33 +125,63 @@ pub fn Journal.resume(self, number: CountryNumber, country: Country, starts: [St
   @tour(number).salvaged(country, starts)
 }
 
-// An act is for the `morning` that was showing, and is dropped if another tab has moved on since.
+spec fn day_after(day: Day, act: Act, country: Country, home: Cell) -> Day {
+  var changed = day
+  changed.apply(act, country, home)
+  changed
+}
+
+// `shown` is the tour on the player's screen, which another tab may have left behind.
 pub fn Journal.play(
   edit self,
   act: Act,
-  morning: Size,
+  shown: Tour,
   number: CountryNumber,
   country: Country,
   starts: [Start],
 ) {
   require starts.size > 0
   spec before = old @resume(number, country, starts)
-  claim @resume(number, country, starts).past == before.past
-  claim if before.today.is_over or before.past.size != morning {
-    @resume(number, country, starts) == before
+  claim @tour(number).past == before.past
+  claim if before.today.is_over { @tour(number) == before }
+
+  // An act is carried out if it still means what it did on the screen, and otherwise does nothing.
+  // A pin or a guess names its district, so it means the same all morning.
+  claim if shown.past.size == before.past.size
+      and (shown.today == before.today or act is :pin(_) | :declare(_)) {
+    @tour(number).today == day_after(before.today, act, country, starts[before.past.size].home)
+  } else {
+    @tour(number) == before
   }
 
   claim @tour(number).is_possible(country, starts) and keeps_other_tours(old self, self, number)
 
   var tour = @resume(number, country, starts)
-  if tour.past.size == morning { tour.today.apply(act, country, starts[morning].home) }
+  morning = tour.past.size
+  if shown.past.size == morning { tour.today.apply(act, country, starts[morning].home) }
   @record(tour)
 }
 
-pub fn Journal.sleep(edit self, number: CountryNumber, country: Country, starts: [Start]) {
+pub fn Journal.sleep(
+  edit self,
+  shown: Tour,
+  number: CountryNumber,
+  country: Country,
+  starts: [Start],
+) {
   require starts.size > 0
-  claim @resume(number, country, starts).finished_days()
-    == old @resume(number, country, starts).finished_days()
+  spec before = old @resume(number, country, starts)
+  claim @tour(number).finished_days() == before.finished_days()
+
+  // She leaves just the review that's on the screen, and only for a fresh morning.
+  claim if shown.past.size == before.past.size
+      and before.today.is_over
+      and before.past.size + 1 < starts.size {
+    @tour(number).past.size == shown.past.size + 1 and @tour(number).today == Day()
+  } else {
+    @tour(number) == before
+  }
+
   claim @tour(number).is_possible(country, starts) and keeps_other_tours(old self, self, number)
 
   var tour = @resume(number, country, starts)

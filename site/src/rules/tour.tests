@@ -43,14 +43,17 @@ test "whatever was saved, the tour can be scored, played to its end and saved ag
   country = tiny_country()
   starts = [arn, bel].map(home => Start { home, telling_walk: [] })
   var journal = Journal { tours: [Tour { country: 1, past, today }] }
-  for morning in 0..starts.size {
+  for _ in starts {
     tour = journal.resume(1, country, starts)
     if not tour.today.is_over and tour.today.moves.size < 12 {
       expect Bearing.all.any(way => tour.today.can_step(way, country, starts[tour.past.size].home))
     }
 
-    for act in acts + [:declare(arn)] { journal.play(act, morning, 1, country, starts) }
-    journal.sleep(1, country, starts)
+    for act in acts + [:declare(arn)] {
+      journal.play(act, journal.resume(1, country, starts), 1, country, starts)
+    }
+
+    journal.sleep(journal.resume(1, country, starts), 1, country, starts)
   }
 
   days = journal.resume(1, country, starts).finished_days()
