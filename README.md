@@ -36,9 +36,10 @@ The proofs are about the plain functions in rules/, and hold for calls that retu
 **Customs spread from their birthplaces, slowed by mountains and rivers.** Crossing a border takes 10 years in open country, 30 at a river and 60 over mountains, and a district keeps whichever rival arrives first. This is only tested, against a slow model.
 
 **A guess is final.** The right district earns 100 points, less 5 for each mile after the fifth, and one that borders it earns 25.
-- Proved: a day earns just those points, has at most 12 miles, and ends only with a guess. Neither a move nor a new morning changes a finished day. Nor do they change another country's tour, except that only the latest 50 tours are kept. A move that was meant for another morning is dropped.
+- Proved: a day earns just those points, has at most 12 miles, and ends only with a guess. Neither a move nor a new morning changes a finished day. Nor do they change another country's tour, except that only the latest 50 tours are kept.
+- Proved: a move or a new morning is saved just as it was asked for, unless it comes from a tab that has fallen behind, and then it changes nothing. The one exception is a pin or a guess on the same morning, which counts, since it names its district.
 - Checked by the compiler: the page saves only for a move or a new morning.
-- Tested: the totals, and that a tour survives a reload and a second tab. A tab that has fallen behind can't guess twice, or guess any district but the one on its button.
+- Tested: the totals, and that a tour survives a reload and a second tab. A tab that has fallen behind catches up at its next click. It can't guess twice, guess any district but the one on its button, or skip a review.
 
 **A saved tour can always be played on.** If it has a day that couldn't have been played, that day starts over. Any days after that one, after an unfinished one or after the fifth are dropped.
 - Proved: whatever was saved, the tour that's resumed has no more days than starts, each earlier day ended in a guess, every walk keeps to the roads and every pin is on land. The guesses before the damage stand, and a tour that was really played is resumed as it was.

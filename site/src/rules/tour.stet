@@ -158,7 +158,11 @@ pub fn Journal.play(
 
   var tour = @resume(number, country, starts)
   morning = tour.past.size
-  if shown.past.size == morning { tour.today.apply(act, country, starts[morning].home) }
+  means_the_same = shown.today == tour.today or act is :pin(_) | :declare(_)
+  if shown.past.size == morning and means_the_same {
+    tour.today.apply(act, country, starts[morning].home)
+  }
+
   @record(tour)
 }
 
@@ -185,6 +189,6 @@ pub fn Journal.sleep(
   claim @tour(number).is_possible(country, starts) and keeps_other_tours(old self, self, number)
 
   var tour = @resume(number, country, starts)
-  tour.sleep(starts.size)
+  if shown.past.size == tour.past.size { tour.sleep(starts.size) }
   @record(tour)
 }
