@@ -114,6 +114,20 @@ test "the guesses before an impossible day still stand" {
   expect tab.count(css(".walk:enabled")) == 4
 }
 
+test "a saved day that can't even be read costs no earlier guess, and no other tour" {
+  set_time_limit(120s)
+  fourteen_miles = List.filled(7, Text(`"east","west"`)).join(",")
+  today = each(`{"moves":[` + fourteen_miles + "]}", Text(`{"is_over":true}`))
+  tab = with_saved_tour(`"past":[` + in_kireth + `],"today":` + today)
+  expect tab.texts(css(".progress")) == ["Morning 2 of 5 · 100 points"]
+
+  stroll(tab, [:east, :east])
+  tab.reload()
+  expect tab.is_visible("10 miles before dark")
+  tab.visit("/?country=8")
+  expect tab.is_visible("11 miles before dark")
+}
+
 test "a saved tour of seven days ends with its fifth" {
   tab = with_saved_tour(`"past":[` + List.filled(7, Text(in_kireth)).join(",") + "]")
   expect tab.texts(css(".progress")) == ["Morning 5 of 5 · 100 points"]
