@@ -9,11 +9,11 @@ import ./rules/day { Act }
 import ./rules/grid { Bearing }
 import ./rules/scenes { walk }
 import ./rules/starts { choose_starts }
-import ./rules/tour { CountryNumber, Journal, largest_number }
+import ./rules/tour { CountryNumber, Journal, largest_number, read_journal }
 
 const step_time = 1200ms  // This matches --step-time in style.css.
 
-live journal = storage.slot("journal", Journal())
+live journal = storage.slot("journal", Journal(), from_text: read_journal)
 
 // This is the country for an address that doesn't name one.
 var usual_number = @journal.value.tours.last()?.country else any_number()

@@ -89,6 +89,8 @@ fn Tour.sleep(edit self, mornings: Size) {
 
 pub fn Journal.new() -> Journal { Journal {} }
 
+pub fn read_journal(text: Str) -> Journal? { json.try_decode<Journal>(text) }
+
 fn Journal.tour(self, country: CountryNumber) -> Tour {
   claim result.country == country
   claim if @tours.any(tour => tour.country == country) {

@@ -60,3 +60,65 @@ test "whatever was saved, the tour can be scored, played to its end and saved ag
   expect days.size == 2 and days.all(day => 0 <= day.points(arn) <= 100)
   expect json.try_decode<Journal>(json.encode(journal)) == journal
 }
+
+// Each of these breaks a rule of a day's type, or of one inside it.
+const unreadable_days: List<Text> = [
+  `{"moves":[` + List.filled(13, Text(`"east"`)).join(",") + "]}",
+  `{"moves":["up"]}`,
+  `{"is_over":true}`,
+  `{"ticked":[{"roof":"flat"}]}`,
+  `{"crossed_out":[{"column":1}]}`,
+  `{"pin":{"column":1e40,"row":0}}`,
+  "null",
+  "[]",
+]
+
+const unreadable_tours: List<Text> = [
+  `{}`,
+  `{"country":0}`,
+  `{"country":"Cardmark"}`,
+  `{"country":7,"past":3}`,
+  "null",
+]
+
+fn journal_text(earlier: [Tour], middle: Str, later: [Tour]) -> Text {
+  tours = earlier.map(it => json.encode(it)) + [Text(middle)] + later.map(it => json.encode(it))
+  `{"tours":[` + tours.join(",") + "]}"
+}
+
+test "a day that can't be read is blank, and all else in the journal is as it was saved" (
+  earlier: List<Tour>,
+  tour: Tour,
+  later: List<Tour>,
+  choice: u8,
+  damage: u8,
+) {
+  var days = tour.past + [tour.today]
+  var texts = days.map(day => json.encode(day))
+  (morning, last) = (choice % days.size, days.size - 1)
+  days[morning] = Day()
+  texts[morning] = unreadable_days[damage % unreadable_days.size]
+
+  damaged = `{"country":`
+    + "{tour.country}"
+    + `,"past":[`
+    + texts[..last].join(",")
+    + `],"today":`
+    + texts[last]
+    + "}"
+  mended = Tour { ..tour, past: days[..last].list(), today: days[last] }
+  expect read_journal(journal_text(earlier, damaged, later))?.tours == earlier + [mended] + later
+}
+
+test "a tour that can't be read is left out, and the others are as they were saved" (
+  earlier: List<Tour>,
+  later: List<Tour>,
+  damage: u8,
+) {
+  damaged = unreadable_tours[damage % unreadable_tours.size]
+  expect read_journal(journal_text(earlier, damaged, later))?.tours == earlier + later
+}
+
+test "a sound journal is read as it was saved" (journal: Journal) {
+  expect read_journal(json.encode(journal)) == journal
+}
