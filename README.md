@@ -42,8 +42,8 @@ The proofs are about the plain functions in rules/, and hold for calls that retu
 - Tested: the totals, and that a tour survives a reload and a second tab. A tab that has fallen behind catches up at its next click. It can't guess twice, guess any district but the one on its button, or skip a review.
 
 **A saved tour can always be played on.** If it has a day that couldn't have been played, that day starts over. Any days after that one, after an unfinished one or after the fifth are dropped.
-- Proved: whatever was saved, the tour that's resumed has no more days than starts, each earlier day ended in a guess, every walk keeps to the roads and every pin is on land. The guesses before the damage stand, and a tour that was really played is resumed as it was.
-- Tested: such a tour loads and plays without a panic. A journal that can't be read at all is replaced by an empty one.
+- Proved: whatever was read, the tour that's resumed has no more days than starts, each earlier day ended in a guess, every walk keeps to the roads and every pin is on land. The guesses before the damage stand, and a tour that was really played is resumed as it was.
+- Tested: the reading. A day that can't be read starts over too, and a tour that can't is left out, but all else is read as it was saved. Only a journal that isn't a list of tours in JSON is replaced by an empty one. A damaged tour loads and plays without a panic.
 
 ## The code
 

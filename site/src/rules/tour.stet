@@ -1,6 +1,6 @@
 // A tour is five mornings in one country. The journal has the latest tours, and is all that's
 // saved, since a country can be invented again from its number.
-import json { Json }
+import json { Json, RawJson }
 import ./day { Act, Day }
 import ./grid { Cell }
 import ./records { Country }
@@ -89,7 +89,25 @@ fn Tour.sleep(edit self, mornings: Size) {
 
 pub fn Journal.new() -> Journal { Journal {} }
 
-pub fn read_journal(text: Str) -> Journal? { json.try_decode<Journal>(text) }
+// A Journal and a Tour whose parts haven't been read yet, so that one bad part can't spoil the
+// rest.
+data SavedJournal is Json { tours: List<RawJson> = [] }
+data SavedTour is Json { country: CountryNumber, past: List<RawJson> = [], today: RawJson? = none }
+
+// A tour that can't be read is left out. A day that can't is blank, so `salvaged` starts it over.
+pub fn read_journal(text: Str) -> Journal? {
+  if json.try_decode<Journal>(text) is some(sound) { return sound }
+  saved = try json.try_decode<SavedJournal>(text)
+  Journal { tours: saved.tours.filter_map(read_tour) }
+}
+
+fn read_tour(raw: RawJson) -> Tour? {
+  saved = try json.try_decode<SavedTour>(raw.text())
+  today = saved.today.map(read_day) else Day()
+  Tour { country: saved.country, past: saved.past.map(read_day), today }
+}
+
+fn read_day(raw: RawJson) -> Day { json.try_decode<Day>(raw.text()) else Day() }
 
 fn Journal.tour(self, country: CountryNumber) -> Tour {
   claim result.country == country
