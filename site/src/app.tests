@@ -156,6 +156,7 @@ test "a tab that's still on an earlier review can't skip a later one" {
   tab.click("Next morning")
   expect tab.texts(css(".progress")) == ["Morning 2 of 5 · 100 points"]
   expect tab.texts(css(".verdict")) == ["No, she woke in Halney. 0 points"]
+  expect tab.is_disabled("Next morning")  // Or else a double click would skip it.
 }
 
 test "a tab that has fallen some miles behind doesn't walk on from a place that it isn't showing" {

@@ -31,6 +31,27 @@ test "a whole tour is added up" {
   expect tab.texts(css(".progress")) == ["Morning 1 of 5 · 0 points"]
 }
 
+test "a ledger that she left by going Back doesn't cover the review of another tour" {
+  set_time_limit(120s)
+  tab = open_tab("/?country=7")
+  for _ in 0..4 {
+    guess(tab, "Kireth")
+    tab.click("Next morning")
+  }
+
+  tab.click("New country")
+  anywhere = tab.texts(css(".lettering .name"))[0]
+  for morning in 1..=5 {
+    guess(tab, anywhere)
+    tab.click(if morning < 5 { "Next morning" } else { "See the tour" })
+  }
+
+  expect tab.count(css(".ledger")) == 1
+  tab.back()
+  guess(tab, "Esia")
+  expect tab.count(css(".ledger")) == 0
+}
+
 test "a friend who follows the link wakes to the same scene and atlas" {
   tab = open_tab("/")
   tab.click("Share")

@@ -72,6 +72,14 @@ test "the pin can be moved by pointer or keyboard, even when the map is zoomed" 
   expect tab.is_enabled("She woke in Melney")
 }
 
+test "the answer is in view, even if she zoomed in on another part of the map to guess" {
+  tab = open_tab("/?country=7")
+  tab.click("Zoom in")
+  tab.click("Zoom in")
+  guess(tab, "Ummar")
+  expect tab.bounding_box(css(".home")).overlaps(tab.bounding_box(css(".zoomable-frame")))
+}
+
 test "customs spread from their birthplaces, and cross open country before a river" {
   tab = open_tab("/?country=7")
   tab.click("Roofs")
