@@ -200,6 +200,50 @@ test "she can still walk when nothing can be saved" {
   expect tab.is_visible("10 miles before dark")
 }
 
+// A tour of so many finished mornings, and one more on which there's a pin.
+fn pinned_tour(number: Str, finished: Size, is_over: Bool) -> Text {
+  pinned = `{"pin":{"column":4,"row":3},"is_over":`  // Every island grows from this cell.
+  past = List.filled(finished, pinned + "true}").join(",")
+  `{"country":` + number + `,"past":[` + past + `],"today":` + pinned + "{is_over}" + "}}"
+}
+
+// Uses each control on the screen whose effect isn't saved.
+fn meddle(tab: BrowserTab) {
+  if tab.count(css(".clue")) > 0 { tab.click(css(".clue")) } else { tab.click("Cross out") }
+  for label in ["Names", "Zoom in", "Watch them spread"] { tab.click(label) }
+  if tab.is_visible("See the tour") { tab.click("See the tour") }
+}
+
+fn expect_as_in_a_fresh_tab(tab: BrowserTab) {
+  wait(300ms)
+  (screen, map_width) = (tab.screen(), tab.bounding_box(css(".map")).width)
+  fresh = open_tab(tab.address())
+  wait(300ms)
+  expect screen == fresh.screen() and map_width == fresh.bounding_box(css(".map")).width
+  fresh.close()
+}
+
+test "however she comes to a morning or its review, nothing is left over from the screen before" {
+  set_time_limit(180s)
+  (finished, is_over) = each((4, false), (3, true), (4, true))
+  tab = open_tab("/?country=7")
+  tab.click("New country")
+  other = tab.address().replace("/?country=", "")
+  tours = pinned_tour("7", finished, is_over) + "," + pinned_tour(other, 4, each(false, true))
+  tab.store(:local, "journal", `{"tours":[` + tours + "]}")
+  wait(1s)
+
+  meddle(tab)
+  tab.back()
+  expect_as_in_a_fresh_tab(tab)
+
+  wait(1s)
+  if tab.is_visible("See the tour") { return }
+  meddle(tab)
+  if is_over { tab.click("Next morning") } else { tab.click(css(".declare")) }
+  expect_as_in_a_fresh_tab(tab)
+}
+
 test "a double click on the guess doesn't skip the review" {
   tab = open_tab("/?country=7")
   tab.click("Kireth")
