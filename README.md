@@ -32,6 +32,7 @@ The proofs are about the plain functions in rules/, and hold for calls that retu
 **The review uses exactly the clues that came into view.**
 - Proved: it has every sight of every scene that she passed, once for each district that it was in, and nothing else. What she saw at an earlier mile comes first. Each step leaves just the districts that fit the clues so far, and never drops the one where she woke.
 - Tested: the cards, counts and map agree with notes taken from the screen at each mile, on long walks in four countries. Those turn corners, double back, and reach a pass, a river and a shore from the far side. A quick second click can't hurry her past a scene.
+- Tested: each review and each morning opens as it would in a fresh tab, with the whole map in view.
 
 **Customs spread from their birthplaces, slowed by mountains and rivers.** Crossing a border takes 10 years in open country, 30 at a river and 60 over mountains, and a district keeps whichever rival arrives first. This is only tested, against a slow model.
 

@@ -39,6 +39,12 @@ table title_for(points: Int) -> Str {
 
 pub fn open() { @is_open = true }
 
+task close_on_leaving {
+  restart on game.stage
+
+  @is_open = false
+}
+
 pub action copy_link() {
   skip if running
 
@@ -83,15 +89,7 @@ pub view Ledger() {
       <footer>
         <button class="ghost" on.click={@is_open = false}>"Close"</button>
         <button on.click={copy_link()}>"Challenge a friend"</button>
-        <button
-          class="primary"
-          on.click={
-            @is_open = false
-            game.visit_new_country()
-          }
-        >
-          "Another country"
-        </button>
+        <button class="primary" on.click={game.visit_new_country()}>"Another country"</button>
       </footer>
     </dialog.Dialog>
   }

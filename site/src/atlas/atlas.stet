@@ -1,6 +1,6 @@
 // The atlas: its plates, their legends and the map.
 import icons { Icon }
-import extra/zoomable { Zoomable }
+import extra/zoomable { Zoom, Zoomable }
 import widgets/tabs
 import ../game
 import ../review/replay
@@ -69,6 +69,8 @@ pub view Atlas() {
 }
 
 view MarkedMap() {
+  var zoom = Zoom()
+
   live possible = if chronicle.play.running {
     game.country.cells()
   } else if game.day.is_over {
@@ -77,8 +79,14 @@ view MarkedMap() {
     @unmarked
   }
 
+  task show_the_whole_map {
+    restart on game.stage
+
+    @zoom = Zoom()
+  }
+
   <div class="marked-map">
-    <Zoomable label="The map" most={4.0}>
+    <Zoomable label="The map" zoom={edit @zoom} most={4.0}>
       <CountryMap topic={@topic} possible={@possible} on.choose={use_tool(value)}>
         if game.day.is_over {
           <Crosses cells={replay.ruled_out}/>

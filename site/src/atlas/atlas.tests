@@ -76,7 +76,10 @@ test "the answer is in view, even if she zoomed in on another part of the map to
   tab = open_tab("/?country=7")
   tab.click("Zoom in")
   tab.click("Zoom in")
-  guess(tab, "Ummar")
+  tab.click("Ummar")
+  expect not tab.bounding_box("Kireth").overlaps(tab.bounding_box(css(".zoomable-frame")))
+
+  tab.click("She woke in Ummar")
   expect tab.bounding_box(css(".home")).overlaps(tab.bounding_box(css(".zoomable-frame")))
 }
 

@@ -27,7 +27,7 @@ pub fn is_unreached(topic: Topic, cell: Cell) -> Bool {
 
 pub view ChronicleButton(topic: Topic, on.start) {
   task stop_when_the_page_turns {
-    restart on topic, game.number, game.day.is_over
+    restart on topic, game.stage
 
     play.stop()
   }

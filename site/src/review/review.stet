@@ -74,6 +74,9 @@ view GoOn() {
   var is_ready = false
 
   task get_ready {
+    restart on game.stage
+
+    @is_ready = false
     await sleep(700ms)
     @is_ready = true
   }
