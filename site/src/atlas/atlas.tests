@@ -115,3 +115,11 @@ test "she can't guess until the next scene has come into view" {
   wait(2s)
   expect tab.is_enabled("She woke in Wyna")
 }
+
+test "on a small phone, the legend still shows the symbol for sunflowers" {
+  tab = open_tab("/?country=15")
+  tab.resize(320, 640)
+  tab.click("Crops")
+  symbol = tab.bounding_box(css("[aria-label=Sunflowers] .caption svg"))
+  expect symbol.x >= tab.bounding_box("Sunflowers").x
+}
