@@ -123,3 +123,23 @@ test "on a small phone, the legend still shows the symbol for sunflowers" {
   symbol = tab.bounding_box(css("[aria-label=Sunflowers] .caption svg"))
   expect symbol.x >= tab.bounding_box("Sunflowers").x
 }
+
+test "at any width, every custom's symbol and name fit inside its entry in the legend" {
+  set_time_limit(120s)
+  numbers = [1, 12]
+  expect Set.of(numbers.flat_map(number => invent(number).histories.map(it => it.custom))).size
+    == 24
+
+  tab = open_tab("/?country={each(numbers)}")
+
+  // The atlas is narrowest on a phone, and just after each change of layout.
+  for width in [320, 360, 577, 897] {
+    tab.resize(width, 800)
+    for plate in Topic.all {
+      tab.click(role(:tab, plate.title))
+      expect not tab.overflows_horizontally(css(".entry, .caption"))
+      entries = tab.bounding_boxes(css(".entry"))
+      for i, symbol in tab.bounding_boxes(css(".caption svg")) { expect symbol.x > entries[i].x }
+    }
+  }
+}
