@@ -21,7 +21,7 @@ The proofs are about the plain functions in rules/, and hold for calls that retu
 
 **The scenery and the atlas come from the same records.**
 - Proved: a walk starts at her own crossroads. Each move takes her a mile along a road in its direction, and she stops early only where there's no road. Each scene lists all that the records put at that spot, and nothing else. A border is the same spot from either side.
-- Tested: a picture has the customs that its scene lists and no others, and the right kind of border. The map's tints, symbols, rivers, ranges and coast match the records.
+- Tested: a picture has the customs that its scene lists and no others, and the right kind of border. The map's tints, symbols, rivers, ranges and coast match the records. The legend fits a phone.
 - Tested by pixels: every custom and border can be seen on the road, in the notebook and in the review, and every custom in the legend too. Each roof, crop, fence and border matches an approved picture and differs from its rivals, a roof by its shape alone. That's on a wide screen in the morning, and not on a phone or at dusk.
 
 **She only wakes where a short walk singles out one district.**

@@ -2,7 +2,7 @@
 header, footer { display: flex; flex-wrap: wrap; align-items: center; justify-content: space-between; gap: 0.3rem 1rem }
 .plate { display: grid; gap: 0.5rem; padding: 0; margin: 0 }
 
-.legend { display: grid; grid-template-columns: repeat(4, minmax(0, 1fr)); gap: 0.4rem }
+.legend { display: grid; grid-template-columns: repeat(4, minmax(0, 1fr)); gap: 0.4rem; container-type: inline-size }
 .entry {
   position: relative; display: grid; grid-template: auto 1fr / 100%; align-items: stretch; gap: 0.15rem; padding: 0.2rem 0 0; overflow: hidden;
   border: 1px solid var(--rule); border-radius: 4px; background: #fffcf2; color: inherit; opacity: 1;
@@ -16,9 +16,12 @@ header, footer { display: flex; flex-wrap: wrap; align-items: center; justify-co
 .entry:enabled[aria-pressed="true"]::before { content: "✓"; border-color: var(--red-ink); background: var(--red-ink) }
 .caption {
   display: flex; align-items: center; justify-content: center; gap: 0.3em;
-  padding: 0.2rem; background: var(--tint); font-size: 0.85rem; line-height: 1.1;
+  padding: 0.2rem; background: var(--tint); font-size: 0.85rem; line-height: 1.1; overflow-wrap: anywhere;
 }
 .caption svg { flex: none; width: 0.7em; fill: var(--ink) }
+@container (max-width: 25rem) {
+  .caption { flex-direction: column; justify-content: start; gap: 0.1em; padding-inline: 0; font-size: 0.8rem }
+}
 
 .marked-map { position: relative; display: grid }
 
