@@ -39,6 +39,7 @@ The proofs are about the plain functions in rules/, and hold for calls that retu
 **A guess is final.** The right district earns 100 points, less 5 for each mile after the fifth, and one that borders it earns 25.
 - Proved: a day earns just those points, has at most 12 miles, and ends only with a guess. Neither a move nor a new morning changes a finished day. Nor do they change another country's tour, except that only the latest 50 tours are kept.
 - Proved: a move or a new morning is saved just as it was asked for, unless it comes from a tab that has fallen behind, and then it changes nothing. The one exception is a pin or a guess on the same morning, which counts, since it names its district.
+- Proved: during a day, her pin moves only where she puts it, and a tick or a cross goes only when she undoes it, ticks a rival or rubs them all out.
 - Checked by the compiler: the page saves only for a move or a new morning.
 - Tested: the totals, and that a tour survives a reload and a second tab. A tab that has fallen behind catches up at its next click. It can't guess twice, guess any district but the one on its button, or skip a review.
 

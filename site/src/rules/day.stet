@@ -70,6 +70,22 @@ pub fn Day.apply(edit self, act: Act, country: Country, home: Cell) {
     @is_over == old @is_over
   }
 
+  // Her pin moves only to a district that she picks.
+  claim if act is :pin(cell) | :declare(cell) and country.cells().has(cell) and not old @is_over {
+    @pin == cell
+  } else {
+    @pin == old @pin
+  }
+
+  // A mark goes only if she undoes it, ticks a rival or rubs them all out.
+  claim every custom in old @ticked {
+    @ticked.has(custom) or act is :rub_out or (act is :tick(it) and it.topic() == custom.topic())
+  }
+
+  claim every cell in old @crossed_out {
+    @crossed_out.has(cell) or act is :rub_out or act == :cross_out(cell)
+  }
+
   claim if old @is_possible(country, home) { @is_possible(country, home) }
 
   if @is_over { return }
