@@ -34,7 +34,7 @@ The proofs are about the plain functions in rules/, and hold for calls that retu
 - Tested: the cards, counts and map agree with notes taken from the screen at each mile, on long walks in four countries. Those turn corners, double back, and reach a pass, a river and a shore from the far side. A quick second click can't hurry her past a scene.
 - Tested: each review and each morning opens as it would in a fresh tab, with the whole map in view.
 
-**Customs spread from their birthplaces, slowed by mountains and rivers.** Crossing a border takes 10 years in open country, 30 at a river and 60 over mountains, and a district keeps whichever rival arrives first. This is only tested, against a slow model.
+**Customs spread from their birthplaces, slowed by mountains and rivers.** Crossing a border takes 10 years in open country, 30 at a river and 60 over mountains, and a district keeps whichever rival arrives first. This is only tested, against a slow model and in the finished records.
 
 **A guess is final.** The right district earns 100 points, less 5 for each mile after the fifth, and one that borders it earns 25.
 - Proved: a day earns just those points, has at most 12 miles, and ends only with a guess. Neither a move nor a new morning changes a finished day. Nor do they change another country's tour, except that only the latest 50 tours are kept.

@@ -32,6 +32,36 @@ test "a custom's history lists just the districts that keep it" (number: u32) {
   }
 }
 
+// This reads only the finished records, so the rivers and ranges are those that the atlas draws.
+test "each custom came from next door, as soon as any rival could have" (number: u32) {
+  country = invent(number)
+  for history in country.histories {
+    rivals = country.histories.filter(it => it.custom.topic() == history.custom.topic())
+    for district in country.districts {
+      years = history.years.get(district.cell) else continue
+      if district.cell == history.birthplace { continue }
+
+      var offers = List<(Custom, Int)>()
+      for side in Bearing.all {
+        delay = match district.borders.toward(side) {
+          :open => 10
+          :river => 30
+          :mountains => 60
+          :shore => continue
+        }
+
+        for rival in rivals {
+          offers.push(
+            (rival.custom, delay + (rival.years.get(district.cell.next(side)) else continue))
+          )
+        }
+      }
+
+      expect offers.has((history.custom, years)) and offers.all(offer => offer.1 >= years)
+    }
+  }
+}
+
 test "districts have different names, and none ends as a village's might" (number: u32) {
   district_names = invent(number).districts.map(district => district.name)
   expect Set.of(district_names).size == 44
