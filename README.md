@@ -15,6 +15,15 @@ It's a web page of HTML and SVG, written in Stet. Stet's pages are experimental,
     stet test --scripts    # without --scripts, it leaves out the test of pixels
     stet release           # writes the site to site/dist
 
+## Questions for the owner
+
+The spec leaves these open.
+
+- **Is one telling walk enough?** A start needs only one, and the player isn't told which. In countries 1 to 5,000, a plain 12-mile round of all four lanes and three borders settles nearly every first morning, but only 69% of fifth ones. Starts could be limited to those that such a round settles. That would make the late mornings easier, and change what old links and saved tours mean.
+- **Should old tours be forgotten?** A move in a 51st country drops the tour that has gone longest unplayed, with no notice, and it can then be guessed afresh. All could be kept until the browser's storage is full.
+- **Should she be told when a damaged day starts over?** She isn't, and she may already have seen its answer.
+- **Is the browser's plain storage safe enough?** If two tabs save within a few milliseconds, one move may be lost, and a browser that's killed may lose its last minute, even a guess. Stet has safer kinds, but the saved tours would have to be moved to them.
+
 ## The rules that it keeps
 
 The proofs are about the plain functions in rules/, and hold for calls that return. They stop at the page: that it passes them the right values, and draws their answers, is only tested. Nothing about inventing a country is proved either, and some proofs take it that no two districts share a place on the grid.
@@ -38,12 +47,12 @@ The proofs are about the plain functions in rules/, and hold for calls that retu
 
 **A guess is final.** The right district earns 100 points, less 5 for each mile after the fifth, and one that borders it earns 25.
 - Proved: a day earns just those points, has at most 12 miles, and ends only with a guess. Neither a move nor a new morning changes a finished day. Nor do they change another country's tour, except that only the latest 50 tours are kept.
-- Proved: a move or a new morning is saved just as it was asked for, unless it comes from a tab that has fallen behind, and then it changes nothing. The one exception is a pin or a guess on the same morning, which counts, since it names its district.
+- Proved: a move or a new morning is carried out just as it was asked for, unless it comes from a tab that has fallen behind, and then it changes nothing. The one exception is a pin or a guess on the same morning, which counts, since it names its district.
 - Proved: during a day, her pin moves only where she puts it, and a tick or a cross goes only when she undoes it, ticks a rival or rubs them all out.
 - Checked by the compiler: the page saves only for a move or a new morning.
-- Tested: the totals, and that a tour survives a reload and a second tab. A tab that has fallen behind catches up at its next click. It can't guess twice, guess any district but the one on its button, or skip a review.
+- Tested: the totals, and that a tour survives a reload and a second tab. A tab that has fallen behind catches up at its next move. It can't guess twice, guess any district but the one on its button, or skip a review.
 
-**A saved tour can always be played on.** If it has a day that couldn't have been played, that day starts over. Any days after that one, after an unfinished one or after the fifth are dropped.
+**A saved tour can always be played on.** If it has a day that couldn't have been played, that day starts over. Any days after that one, after an unfinished one or after the fifth are dropped. Ticks and crosses that can be read are kept, whatever they say.
 - Proved: whatever was read, the tour that's resumed has no more days than starts, each earlier day ended in a guess, every walk keeps to the roads and every pin is on land. The guesses before the damage stand, and a tour that was really played is resumed as it was.
 - Tested: the reading. A day that can't be read starts over too, and a tour that can't is left out, but all else is read as it was saved. Only a journal that isn't a list of tours in JSON is replaced by an empty one. A damaged tour loads and plays without a panic.
 
