@@ -30,7 +30,7 @@ pub live start = @starts[@morning]
 pub live scenes = walk(@country, @start.home, @day.moves)
 pub live open_ways = Bearing.all.filter(bearing => @day.can_step(bearing, @country, @start.home))
 
-// This changes with each new morning, review or country. What isn't saved starts over when it does.
+// This changes with each new morning, review or country, so a var for one screen can restart on it.
 pub live stage = (@number, @morning, @day.is_over)
 
 // So that the address can always be shared or bookmarked.

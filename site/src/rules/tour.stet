@@ -89,8 +89,7 @@ fn Tour.sleep(edit self, mornings: Size) {
 
 pub fn Journal.new() -> Journal { Journal {} }
 
-// A Journal and a Tour whose parts haven't been read yet, so that one bad part can't spoil the
-// rest.
+// A Journal and a Tour whose parts are still unread, so that one bad part can't spoil the rest.
 data SavedJournal is Json { tours: List<RawJson> = [] }
 data SavedTour is Json { country: CountryNumber, past: List<RawJson> = [], today: RawJson? = none }
 
