@@ -3,8 +3,8 @@
 A traveler wakes at a crossroads in an invented country, with an atlas and no idea where she is.
 
 1. **Walk** with the buttons on the road, or the keys N, E, S and W. She sketches each roof, crop, fence, village name and border that comes into view, and can go 12 miles before dark.
-2. **Match** her sketches to the four plates of the atlas. Tick what she saw where she woke, and the other districts fade. What she sees beyond a border tells you about the neighbor instead.
-3. **Pin** the district where she woke. The review then shows how each clue narrowed the map.
+2. **Match** her sketches to the four plates of the atlas. Her notebook has a page for each district, such as "1 district south", and each page has its own ticks. Tick its customs in the legend and its borders in the notebook, and the districts that don't fit fade.
+3. **Pin** the district where she woke. The review then shows how each clue narrowed the map, and marks her ticks.
 
 A tour is five mornings in one country, and the later ones are in districts that have more lookalikes. "Watch them spread" replays how a plate's customs traveled from their birthplaces. The address names the country, so a friend who follows your link wakes in the same places. Your latest 50 tours are saved in the browser.
 
@@ -15,14 +15,24 @@ It's a web page of HTML and SVG, written in Stet. Stet's pages are experimental,
     stet test --scripts    # without --scripts, it leaves out the test of pixels
     stet release           # writes the site to site/dist
 
-## Questions for the owner
+## Ticks and the review
 
-The spec leaves these open.
+- A page has one tick for each plate, whether or not she sketched that there, and one for each border that she sketched. A rival replaces a tick on that page alone. Ticks cost no points, and "Rub them out" clears every page.
+- The legend and the plates' check marks are for the page that's picked in the atlas. Pressing a custom's sketch picks its page, but pressing a border's only ticks or unticks it. Each morning and reload begins at "Where she woke", and walking doesn't change the pick.
+- A sketch shows the tick that answers it, and right and wrong ticks look alike until the guess. A page says so if she hasn't entered its district, and has only stood on its border.
+- A district fades just when it's crossed out, or some tick would be false had she woken there. A tick for a page that would lie in the sea is false. A faded district can still be pinned.
+- With a pin placed and another page picked, the map outlines the district that the page would be, if it's land. In the review, it outlines the one that a clue from another page is really about.
+- The review marks each tick right (that page has that sketch), mistaken (it has a rival) or unseen (it has neither). If her marks ruled out the district where she woke, it names every tick or cross that did, which may be an unseen tick.
+- It says after which mile her clues first left one district, if they did, and the replay stops at that clue.
+- A tick or a picked clue stops "Watch them spread".
+- Ticks that were saved before there were pages belong to "Where she woke".
 
-- **Is one telling walk enough?** A start needs only one, and the player isn't told which. In countries 1 to 5,000, a plain 12-mile round of all four lanes and three borders settles nearly every first morning, but only 69% of fifth ones. Starts could be limited to those that such a round settles. That would make the late mornings easier, and change what old links and saved tours mean.
-- **Should old tours be forgotten?** A move in a 51st country drops the tour that has gone longest unplayed, with no notice, and it can then be guessed afresh. All could be kept until the browser's storage is full.
-- **Should she be told when a damaged day starts over?** She isn't, and she may already have seen its answer.
-- **Is the browser's plain storage safe enough?** If two tabs save within a few milliseconds, one move may be lost, and a browser that's killed may lose its last minute, even a guess. Stet has safer kinds, but the saved tours would have to be moved to them.
+## Limits
+
+- **A start has one telling walk, and may have no other.** The player isn't told which it is. In countries 1 to 5,000, a plain 12-mile round of all four lanes and three borders settles nearly every first morning, but only 69% of fifth ones.
+- **Only 50 tours are kept.** A move in a 51st country drops the tour that has gone longest unplayed, with no notice, and it can then be guessed afresh.
+- **A damaged day starts over with no notice,** though she may already have seen its answer.
+- **Tours are in the browser's plain storage.** If two tabs save within a few milliseconds, one move may be lost, and a browser that's killed may lose its last minute, even a guess.
 
 ## The rules that it keeps
 
