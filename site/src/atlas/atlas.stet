@@ -5,8 +5,9 @@ import widgets/tabs
 import ../game
 import ../review/replay
 import ../review/review { Outcome }
+import ../rules/clues { Clue }
 import ../rules/customs { Custom, Topic }
-import ../rules/grid { Cell }
+import ../rules/grid { Cell, Offset }
 import ../scenery/sketch { Sketch }
 import ./chronicle { ChronicleButton }
 import ./map { CountryMap }
@@ -19,7 +20,7 @@ type Tool = pin | pencil
 var topic = Topic.roofs
 var tool = Tool.pin
 
-live unmarked = game.country.districts.filter(it => not game.day.rules_out(it)).map(it => it.cell)
+live unmarked = game.day.districts_left(game.country)
 
 // Each day starts with the pin in hand, and the atlas open at the first thing that she sees.
 task start_the_day {
@@ -35,6 +36,12 @@ pub fn turn_to(plate: Topic) { @topic = plate }
 pub fn pick_plate(plate: Topic) {
   replay.pause()
   turn_to(plate)
+}
+
+fn tick_for(custom: Custom) -> Clue { Clue { offset: Offset {}, sight: :custom(custom) } }
+
+fn has_tick(plate: Topic) -> Bool {
+  game.day.ticks().any(it => it.sight is :custom(custom) and custom.topic() == plate)
 }
 
 fn use_tool(cell: Cell) {
@@ -54,7 +61,7 @@ pub view Atlas() {
       >
         view label(plate) {
           {plate.title}
-          if not game.day.is_over and game.day.ticked.any(custom => custom.topic() == plate) {
+          if not game.day.is_over and has_tick(plate) {
             <Icon name={icons.check}/>
           }
         }
@@ -103,7 +110,7 @@ view MarkedMap() {
 
 fn is_highlighted(custom: Custom) -> Bool {
   if game.day.is_over { return replay.current.clue.sight == :custom(custom) }
-  game.day.ticked.has(custom)
+  game.day.ticks().has(tick_for(custom))
 }
 
 view Legend() {
@@ -114,7 +121,7 @@ view Legend() {
         aria-label={history.custom.label()}
         aria-pressed={is_highlighted(history.custom)}
         disabled={game.day.is_over}
-        on.click={game.play(:tick(history.custom))}
+        on.click={game.play(:tick(tick_for(history.custom)))}
       >
         <Sketch sight={:custom(history.custom)}/>
         <span class="caption">
@@ -128,7 +135,7 @@ view Legend() {
 
 view Tools() {
   <p class="tally" role="status">
-    if game.day.ticked.is_empty() and game.day.crossed_out.is_empty() {
+    if game.day.ticks().is_empty() and game.day.crossed_out.is_empty() {
       "Tick what she saw where she woke, and the other districts fade."
     } else {
       <span>"Your marks leave {@unmarked.size} of {game.country.districts.size} districts."</span>

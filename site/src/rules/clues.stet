@@ -1,10 +1,23 @@
 // The notebook, and what can be worked out from it.
+import json { Json }
 import ./grid { Bearing, Cell, Offset }
 import ./records { Country }
 import ./scenes { Scene, Sight, could_see, walk }
 
-// A sight, and which district it was in, counted from where she woke.
+// A sight, and which district it was in, counted from where she woke. The notebook has a page for
+// each offset.
 pub data Clue { offset: Offset, sight: Sight }
+pub Clue is Json
+
+// Whether both are on one page, and about the same plate or the same side. If they also differ,
+// they're rivals.
+pub fn Clue.answers(self, other: Clue) -> Bool {
+  @offset == other.offset and match (@sight, other.sight) {
+    (:custom(mine), :custom(theirs)) => mine.topic() == theirs.topic()
+    (:border(mine, _), :border(theirs, _)) => mine == theirs
+    else => false
+  }
+}
 
 pub fn shows(scene: Scene, clue: Clue) -> Bool {
   scene.spot.offset == clue.offset and scene.sights.has(clue.sight)

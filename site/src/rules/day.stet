@@ -1,10 +1,11 @@
 // One day, from waking to the guess.
 import json { Json }
+import ./clues { Clue, candidates }
 import ./customs { Custom }
-import ./grid { Bearing, Cell }
-import ./records { Country, District }
+import ./grid { Bearing, Cell, Offset }
+import ./records { Country }
 import ./roads { keeps_to_roads }
-import ./scenes { walk }
+import ./scenes { could_see, walk }
 import ./starts { short_walk }
 
 pub const daylight = 12  // A mile takes an hour, since she stops to sketch.
@@ -13,12 +14,17 @@ pub const points_per_extra_mile = 5
 pub const next_door_points = 25
 
 // All that a player can do in a day.
-pub type Act = step(Bearing) | tick(Custom) | cross_out(Cell) | rub_out | pin(Cell) | declare(Cell)
+pub type Act = step(Bearing) | tick(Clue) | cross_out(Cell) | rub_out | pin(Cell) | declare(Cell)
 
-// `ticked` and `crossed_out` are her pencil marks in the atlas, and may well be wrong.
+// Her ticks and crosses are pencil marks, and may well be wrong.
+//
+// `ticked` has ticks that were saved before there were pages. It's kept, and Day has no new
+// version, since a tab that's still open from then would read such days as blank, and save them
+// that way.
 pub type Day {
   pub readonly moves: List<Bearing> = [],
-  pub readonly ticked: List<Custom> = [],
+  ticked: List<Custom> = [],
+  page_ticks: List<Clue> = [],
   pub readonly crossed_out: List<Cell> = [],
   pub readonly pin: Cell? = none,
   pub readonly is_over: Bool = false,
@@ -29,6 +35,16 @@ pub type Day {
 pub Day is Json
 
 pub fn Day.new() -> Day { Day {} }
+
+// The ticks of every page. The old ones belong to where she woke.
+pub fn Day.ticks(self) -> List<Clue> {
+  @ticked.map(custom => Clue { offset: Offset {}, sight: :custom(custom) }) + @page_ticks
+}
+
+fn after_pressing(pressed: Clue, ticks: [Clue]) -> List<Clue> {
+  others = ticks.filter(tick => not tick.answers(pressed))
+  if ticks.has(pressed) { others } else { others + [pressed] }
+}
 
 // A saved day can say anything. One that was really played keeps to the roads, and pins no water.
 pub fn Day.is_possible(self, country: Country, home: Cell) -> Bool {
@@ -78,34 +94,48 @@ pub fn Day.apply(edit self, act: Act, country: Country, home: Cell) {
   }
 
   // A mark goes only if she undoes it, ticks a rival or rubs them all out.
-  claim every custom in old @ticked {
-    @ticked.has(custom) or act is :rub_out or (act is :tick(it) and it.topic() == custom.topic())
+  claim every tick in old @ticks() {
+    @ticks().has(tick) or act is :rub_out or (act is :tick(it) and it.answers(tick))
   }
 
   claim every cell in old @crossed_out {
     @crossed_out.has(cell) or act is :rub_out or act == :cross_out(cell)
   }
 
+  // Pressing a tick puts it there or takes it away, and leaves no rival. No other tick appears.
+  claim if act is :tick(pressed) and not old @is_over {
+    @ticks().has(pressed) != old @ticks().has(pressed)
+      and every tick in @ticks() { tick == pressed or not tick.answers(pressed) }
+  }
+
+  claim every tick in @ticks() { old @ticks().has(tick) or act == :tick(tick) }
+  claim if act is :rub_out and not old @is_over { @ticks().is_empty() and @crossed_out.is_empty() }
+
   claim if old @is_possible(country, home) { @is_possible(country, home) }
 
   if @is_over { return }
   match act {
     :step(bearing) => if @can_step(bearing, country, home) { @moves.push(bearing) }
-    :tick(custom) => {
-      was_ticked = @ticked.has(custom)
-      @ticked.retain(other => other.topic() != custom.topic())
-      if not was_ticked { @ticked.push(custom) }
-    }
+    :tick(clue) => (@ticked, @page_ticks) = ([], after_pressing(clue, @ticks()))
     :cross_out(cell) if @crossed_out.has(cell) => @crossed_out.retain(other => other != cell)
     :cross_out(cell) => @crossed_out.push(cell)
-    :rub_out => (@ticked, @crossed_out) = ([], [])
+    :rub_out => (@ticked, @page_ticks, @crossed_out) = ([], [], [])
     :pin(cell) => if country.cells().has(cell) { @pin = cell }
     :declare(cell) => if country.cells().has(cell) { (@pin, @is_over) = (cell, true) }
   }
 }
 
-pub fn Day.rules_out(self, district: District) -> Bool {
-  @crossed_out.has(district.cell) or not @ticked.all(custom => district.keeps(custom))
+// The districts that don't fade. It isn't told where she woke.
+pub fn Day.districts_left(self, country: Country) -> List<Cell> {
+  // One fades just when it's crossed out, or some tick would be false had she woken there.
+  claim every cell: Cell {
+    result.has(cell)
+      == (country.cells().has(cell)
+        and not @crossed_out.has(cell)
+        and every tick in @ticks() { could_see(country, cell, tick.offset, tick.sight) })
+  }
+
+  candidates(country, @ticks()).filter(cell => not @crossed_out.has(cell))
 }
 
 pub type Verdict = found | next_door | lost

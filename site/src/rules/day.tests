@@ -1,3 +1,4 @@
+import ./records { Border }
 import ./samples { arn, bel, cor, dun, tiny_country }
 
 fn day_in_arn(acts: [Act]) -> Day {
@@ -10,9 +11,15 @@ fn pacing(miles: Size) -> List<Act> {
   List.filled_by(miles, mile => Act.step(if mile % 2 == 0 { :east } else { :west }))
 }
 
-fn left_by(acts: [Act]) -> List<Cell> {
-  day = day_in_arn(acts)
-  tiny_country().districts.filter(it => not day.rules_out(it)).map(it => it.cell)
+fn left_by(acts: [Act]) -> List<Cell> { day_in_arn(acts).districts_left(tiny_country()) }
+
+// A tick on the page for the district that's so many to the east.
+fn tick(custom: Custom, east: Int = 0) -> Act {
+  :tick(Clue { offset: Offset { east }, sight: :custom(custom) })
+}
+
+fn tick_border(side: Bearing, border: Border) -> Act {
+  :tick(Clue { offset: Offset {}, sight: :border(side, border) })
 }
 
 test "a step off the road costs nothing, and nightfall ends the walk" {
@@ -35,7 +42,7 @@ test "points" {
 }
 
 test "ticks combine across topics, and replace each other within one" {
-  (steep, bell, wheat) = (Act.tick(:roof(:steep)), Act.tick(:roof(:bell)), Act.tick(:crop(:wheat)))
+  (steep, bell, wheat) = (tick(:roof(:steep)), tick(:roof(:bell)), tick(:crop(:wheat)))
   expect left_by([steep, wheat]) == [arn, bel]
   expect left_by([steep, wheat, bell]) == [dun]
   expect left_by([steep, wheat, steep]) == [arn, bel, dun]
@@ -43,5 +50,24 @@ test "ticks combine across topics, and replace each other within one" {
 
 test "pencil marks can be rubbed out" {
   expect left_by([:cross_out(arn), :cross_out(cor), :cross_out(arn)]) == [arn, bel, dun]
-  expect left_by([:cross_out(arn), :tick(:roof(:bell)), :rub_out]).size == 4
+  expect left_by([:cross_out(arn), tick(:roof(:bell)), :rub_out]).size == 4
+  expect left_by([tick(:crop(:hops), east: 1), tick_border(:east, :river), :rub_out]).size == 4
+}
+
+test "a rival replaces a tick on its own page alone" {
+  wheat_here = tick(:crop(:wheat))
+  expect left_by([wheat_here, tick(:crop(:hops), east: 1)]) == [bel]
+  expect left_by([wheat_here, tick(:crop(:hops), east: 1), tick(:crop(:wheat), east: 1)]) == [arn]
+}
+
+test "a tick for a page that would lie in the sea is false" {
+  expect left_by([tick(:fence(:hedge), east: 1)]) == [arn, bel]
+  far = each(3, Int.max_value(), Int.min_value())
+  expect left_by([tick(:fence(:hedge), east: far)]).is_empty()
+}
+
+test "each side of a page has its own tick" {
+  (north, west) = (tick_border(:north, :shore), tick_border(:west, :shore))
+  expect left_by([north, west]) == [arn]
+  expect left_by([north, west, north]) == [arn, dun]
 }

@@ -29,6 +29,7 @@ pub Cell is Json
 // How many districts away something is. The traveler never knows her Cell, but by counting borders
 // she always knows her Offset from where she woke.
 pub data Offset { east: Int = 0, south: Int = 0 }
+pub Offset is Json
 
 pub fn Cell.new(column: Int, row: Int) -> Cell { Cell { column, row } }
 
@@ -36,6 +37,11 @@ pub fn Cell.plus(self, offset: Offset) -> Cell {
   claim result.column - @column == offset.east and result.row - @row == offset.south
 
   Cell(@column + offset.east, @row + offset.south)
+}
+
+// A saved tick may have any offset, even one that leads off the end of the numbers.
+pub fn Cell.checked_plus(self, offset: Offset) -> Cell? {
+  Cell(try @column.checked_add(offset.east), try @row.checked_add(offset.south))
 }
 
 pub fn Cell.next(self, bearing: Bearing) -> Cell {

@@ -1,10 +1,12 @@
 // The regional records. The scenery and the atlas are both drawn from these, and nothing else
 // says what a district is like.
+import json { Json }
 import ./customs { Crop, Custom, Ending, Fence, Roof, Topic }
 import ./grid { Bearing, Cell }
 
 // What the road meets at the edge of a district.
 pub type Border = open | river | mountains | shore
+pub Border is Json
 
 // What stands beside a stretch of road.
 pub type Place = cottage | pasture | field | farm | village

@@ -1,4 +1,5 @@
 // What the traveler sees as she walks. The roads are cut into miles, and each mile is one scene.
+import json { Json }
 import ./customs { Custom, Topic }
 import ./grid { Bearing, Cell, Offset }
 import ./records { Border, Country, District, Place, has_one_record_per_cell }
@@ -13,6 +14,7 @@ pub type Stretch = crossroads | lane(Bearing) | border(Bearing)
 pub data Spot { offset: Offset = Offset {}, stretch: Stretch = :crossroads }
 
 pub type Sight = custom(Custom) | border(Bearing, Border)
+pub Sight is Json
 
 // The scenery is drawn from `sights`, and the notebook copies the same list. A scene doesn't say
 // which district it's in, so a picture of it can't give away anything else.
@@ -50,7 +52,8 @@ pub fn could_see(country: Country, home: Cell, offset: Offset, sight: Sight) -> 
   claim if result { is_recorded }
   claim if is_recorded and has_one_record_per_cell(country) { result }
 
-  district = country.district(home.plus(offset)) else return false
+  cell = home.checked_plus(offset) else return false
+  district = country.district(cell) else return false
   has_sight(district, sight)
 }
 

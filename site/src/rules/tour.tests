@@ -1,4 +1,6 @@
-import ./grid { Bearing }
+import ./clues { Clue }
+import ./customs { Custom }
+import ./grid { Bearing, Offset }
 import ./samples { arn, bel, tiny_country }
 
 fn guess(edit tour: Tour) { tour.today.apply(:declare(arn), tiny_country(), arn) }
@@ -67,6 +69,7 @@ const unreadable_days: List<Text> = [
   `{"moves":["up"]}`,
   `{"is_over":true}`,
   `{"ticked":[{"roof":"flat"}]}`,
+  `{"page_ticks":[{"offset":{"south":1},"sight":{"border":["up","river"]}}]}`,
   `{"crossed_out":[{"column":1}]}`,
   `{"pin":{"column":1e40,"row":0}}`,
   "null",
@@ -121,4 +124,22 @@ test "a tour that can't be read is left out, and the others are as they were sav
 
 test "a sound journal is read as it was saved" (journal: Journal) {
   expect read_journal(json.encode(journal)) == journal
+}
+
+fn ticks_after(take day: Day, act: Act) -> List<Clue> {
+  day.apply(act, tiny_country(), arn)
+  day.ticks()
+}
+
+test "ticks that were saved before there were pages are for where she woke, even beside damage" {
+  tour = `{"country":7,"today":{"ticked":[{"roof":"bell"},{"crop":"hops"}]}}`
+  journal = read_journal(`{"tours":[` + tour + each("", ",null") + "]}") else panic("it's unread")
+  customs: List<Custom> = [:roof(:bell), :crop(:hops), :roof(:steep)]
+  [bell, hops, steep] =
+    customs.map(it => Clue { offset: Offset {}, sight: :custom(it) }) else panic("there are three")
+
+  day = journal.tours[0].today
+  expect day.ticks() == [bell, hops]
+  expect ticks_after(day, :tick(steep)) == [hops, steep]
+  expect ticks_after(day, :tick(hops)) == [bell] and ticks_after(day, :rub_out).is_empty()
 }
