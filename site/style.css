@@ -32,7 +32,7 @@ h2 { margin: 0; font-size: 1.2rem; font-style: italic; font-weight: 600 }
 .tally { min-height: 2.4rem; margin: 0 7.2rem 0 0; font-size: 0.95rem; line-height: 1.25 }
 
 /* The width follows the window's height, so that the road and the whole atlas show at once. */
-.desk { max-width: clamp(64rem, 270dvh - 46rem, 110rem); margin: 0 auto; padding: 0 1rem 1rem; background: none; color: var(--ink) }
+.desk { max-width: clamp(64rem, 270dvh - 51rem, 110rem); margin: 0 auto; padding: 0 1rem 1rem; background: none; color: var(--ink) }
 .masthead { display: flex; flex-wrap: wrap; align-items: center; gap: 0.2rem 1.2rem; padding: 0.55rem 0; color: var(--paper) }
 .masthead h1 { margin: 0; font-size: 1.55rem; font-style: italic; font-weight: 400 }
 .errands { display: flex; margin: 0 -0.6rem }
@@ -44,4 +44,9 @@ main { display: grid; grid-template-columns: minmax(0, 55fr) minmax(0, 45fr); ga
 @media (max-width: 56rem) {
   .desk { padding: 0 0.5rem 1rem }
   main { grid-template-columns: minmax(0, 1fr) }
+}
+
+@media (max-width: 22rem) {
+  .errands { flex-wrap: wrap; margin: 0 -0.4rem }
+  .errands button { padding-inline: 0.4rem }
 }

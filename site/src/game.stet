@@ -28,6 +28,7 @@ pub live morning = @tour.past.size
 pub live day = @tour.today
 pub live start = @starts[@morning]
 pub live scenes = walk(@country, @start.home, @day.moves)
+pub live pages = Set.of(@scenes.map(scene => scene.spot.offset)).keys()
 pub live open_ways = Bearing.all.filter(bearing => @day.can_step(bearing, @country, @start.home))
 
 // This changes with each new morning, review or country, so a var for one screen can restart on it.

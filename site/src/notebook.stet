@@ -39,6 +39,7 @@ view Note(clue: Clue) {
       class="note plain"
       aria-label="Look up {sight_label(clue.sight)}"
       on.click={
+        atlas.pick_page(clue.offset)
         atlas.turn_to(custom.topic())
         Window.scroll_into_view("atlas")
       }

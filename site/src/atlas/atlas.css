@@ -1,6 +1,13 @@
 .atlas { display: grid; gap: 0.5rem; align-self: start; position: sticky; top: 0.5rem }
 header, footer { display: flex; flex-wrap: wrap; align-items: center; justify-content: space-between; gap: 0.3rem 1rem }
+header :global([role="tab"]) { gap: 0.1rem }
 .plate { display: grid; gap: 0.5rem; padding: 0; margin: 0 }
+
+.page-picker { display: flex; align-items: center; gap: 0.3rem; font-size: 0.85rem }
+.page-picker > span { flex: none; width: 4.2em; color: var(--faded-ink) }
+.page-picker .segmented { display: flex; flex: 0 1 auto; flex-wrap: wrap; min-width: 0 }
+.page-picker button { min-height: 1.7rem; padding: 0 0.3rem; font-size: inherit; opacity: 1 }
+.page-picker button[aria-pressed="true"] { color: var(--red-ink) }
 
 .legend { display: grid; grid-template-columns: repeat(4, minmax(0, 1fr)); gap: 0.4rem; container-type: inline-size }
 .entry {
@@ -29,4 +36,4 @@ header, footer { display: flex; flex-wrap: wrap; align-items: center; justify-co
 .plate :global(.zoomable) { overflow: visible }
 .plate :global(.zoomable-buttons) { inset: calc(100% + 0.5rem) 0 auto auto }
 
-@media (max-width: 36rem) { .declare { flex: auto } }
+@media (max-width: 36rem) { .declare { flex: auto } .page-picker button { min-height: 2.2rem } }

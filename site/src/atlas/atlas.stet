@@ -9,9 +9,10 @@ import ../rules/clues { Clue }
 import ../rules/customs { Custom, Topic }
 import ../rules/grid { Cell, Offset }
 import ../scenery/sketch { Sketch }
+import ../wording { whereabouts }
 import ./chronicle { ChronicleButton }
 import ./map { CountryMap }
-import ./marks { Answer, Crosses, Pin }
+import ./marks { Answer, Crosses, Outline, Pin }
 import ./plates { legend, symbols }
 
 // What a click on the map does.
@@ -19,6 +20,17 @@ type Tool = pin | pencil
 
 var topic = Topic.roofs
 var tool = Tool.pin
+var picked_page = Offset {}
+
+// The page of the notebook that the legend is for. A pick can outlast its page, if the day starts
+// over in another tab.
+live page = if game.day.is_over {
+  replay.current.clue.offset
+} else if game.pages.has(@picked_page) {
+  @picked_page
+} else {
+  Offset {}
+}
 
 live unmarked = game.day.districts_left(game.country)
 
@@ -27,6 +39,7 @@ task start_the_day {
   restart on game.number, game.morning
 
   @tool = :pin
+  @picked_page = Offset {}
   if game.scenes[0].sights[0] is :custom(custom) { turn_to(custom.topic()) }
 }
 
@@ -38,10 +51,12 @@ pub fn pick_plate(plate: Topic) {
   turn_to(plate)
 }
 
-fn tick_for(custom: Custom) -> Clue { Clue { offset: Offset {}, sight: :custom(custom) } }
+pub fn pick_page(offset: Offset) { @picked_page = offset }
+
+fn tick_for(custom: Custom) -> Clue { Clue { offset: @page, sight: :custom(custom) } }
 
 fn has_tick(plate: Topic) -> Bool {
-  game.day.ticks().any(it => it.sight is :custom(custom) and custom.topic() == plate)
+  game.day.ticks().any(it => it.offset == @page and it.sight is :custom(custom) and custom.topic() == plate)
 }
 
 fn use_tool(cell: Cell) {
@@ -67,12 +82,32 @@ pub view Atlas() {
         }
       </tabs.Tabs>
     </header>
+    <PagePicker/>
     <tabs.Panel id="plates" class="plate">
       <Legend/>
       <MarkedMap/>
     </tabs.Panel>
     if game.day.is_over { <Outcome/> } else { <Tools/> }
   </section>
+}
+
+view PagePicker() {
+  live label = if game.day.is_over { "Clue from" } else { "Ticks for" }
+
+  <div class="page-picker" role="group" aria-label={@label}>
+    <span aria-hidden="true">{@label}</span>
+    <div class="segmented">
+      for offset in game.pages key whereabouts(offset) {
+        <button
+          aria-pressed={offset == @page}
+          disabled={game.day.is_over}
+          on.click={pick_page(offset)}
+        >
+          {whereabouts(offset)}
+        </button>
+      }
+    </div>
+  </div>
 }
 
 view MarkedMap() {
@@ -97,9 +132,11 @@ view MarkedMap() {
       <CountryMap topic={@topic} possible={@possible} on.choose={use_tool(value)}>
         if game.day.is_over {
           <Crosses cells={replay.ruled_out}/>
+          <Outline from={game.start.home} page={@page}/>
           <Answer/>
         } else {
           <Crosses cells={game.day.crossed_out}/>
+          if game.day.pin is some(pin) { <Outline from={pin} page={@page}/> }
         }
         <Pin/>
       </CountryMap>
@@ -136,9 +173,15 @@ view Legend() {
 view Tools() {
   <p class="tally" role="status">
     if game.day.ticks().is_empty() and game.day.crossed_out.is_empty() {
-      "Tick what she saw where she woke, and the other districts fade."
+      "Tick what she saw, and the districts that don't fit fade."
     } else {
-      <span>"Your marks leave {@unmarked.size} of {game.country.districts.size} districts."</span>
+      <span>
+        if @unmarked.is_empty() {
+          "No district is left, so a mark must be wrong."
+        } else {
+          "Your marks leave {@unmarked.size} of {game.country.districts.size} districts."
+        }
+      </span>
       " "
       <button class="link" on.click={game.play(:rub_out)}>"Rub them out"</button>
     }

@@ -1,5 +1,6 @@
 path { fill: none; stroke: var(--ink); stroke-width: 2; stroke-linecap: round; stroke-linejoin: round }
 .cross { opacity: 0.35 }
+.outline { stroke-width: 3.5; stroke-dasharray: 7 6 }
 .home { stroke: var(--red-ink); stroke-width: 3 }
 .footsteps { stroke: var(--red-ink); stroke-width: 3.5; stroke-dasharray: 0 6 }
 .flag { fill: #f9c425; stroke-width: 1.6 }

@@ -1,7 +1,7 @@
 // What's drawn on the map by hand.
 import ../drawing { line_through, moved_to }
 import ../game
-import ../rules/grid { Cell }
+import ../rules/grid { Cell, Offset }
 import ./chart { locate }
 
 pub view Crosses(cells: [Cell]) {
@@ -11,6 +11,13 @@ pub view Crosses(cells: [Cell]) {
       transform={moved_to(region.center)}
       d="M-15 -13Q0 -2 14 17M15 -14Q-2 0 -14 16"
     />
+  }
+}
+
+// The district that another page of the notebook is about, if she woke at `from` and it's land.
+pub view Outline(from: Cell, page: Offset) {
+  for region in game.chart.regions if page != Offset {} and region.cell == from.plus(page) {
+    <path class="outline" d={region.outline}/>
   }
 }
 

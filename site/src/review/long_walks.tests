@@ -1,8 +1,8 @@
 // Plays long walks, noting what's pictured at each mile, and works out the review from those notes
 // and the records alone. It uses none of the game's own scenes, clues or wording.
-import test_tabs { BrowserTab, css, open_blank_tab }
+import test_tabs { BrowserTab, css }
 import ../invention/country { invent }
-import ../looking { bright_districts, drawn_sights, guess, stroll }
+import ../looking { bright_districts, drawn_sights, guess, outlined_districts, stroll, wake }
 import ../rules/grid { Bearing }
 import ../rules/records { District }
 import ../rules/scenes { Sight }
@@ -64,15 +64,6 @@ fn bearings(route: Str) -> List<Bearing> {
   route.bytes.filter_map(letter => Bearing.all.first_where(it => it.name[0] == letter))
 }
 
-fn wake(number: Int, morning: Size) -> BrowserTab {
-  // Every island grows from this cell.
-  past = List.filled(morning - 1, Text(`{"pin":{"column":4,"row":3},"is_over":true}`)).join(",")
-  tab = open_blank_tab()
-  tab.store(:local, "journal", `{"tours":[{"country":` + "{number}" + `,"past":[` + past + "]}]}")
-  tab.visit("/?country={number}")
-  tab
-}
-
 fn take_notes(
   tab: BrowserTab,
   home: District,
@@ -109,7 +100,7 @@ fn take_notes(
   notes
 }
 
-fn expect_review(tab: BrowserTab, notes: [Note], districts: [District]) {
+fn expect_review(tab: BrowserTab, notes: [Note], home: District, districts: [District]) {
   expect tab.count(css(".clue")) == notes.size
 
   var before = districts.list()
@@ -129,6 +120,11 @@ fn expect_review(tab: BrowserTab, notes: [Note], districts: [District]) {
     expect drawn_sights(tab, ".here") == note.picture
     expect tab.count(css(".hours .lit")) == 12 - note.mile
     expect bright_districts(tab) == after.map(it => it.name)
+
+    about =
+      districts.filter(it => it != home and districts_away(it, home) == (note.east, note.south))
+    expect outlined_districts(tab) == about.map(it => it.name)
+    expect tab.texts(css(".page-picker [aria-pressed=true]")) == [heading(note.east, note.south)]
 
     ruled_out = before.filter(it => not after.has(it))
     expect tab.count(css(".cross")) == ruled_out.size
@@ -153,7 +149,7 @@ fn walk_and_review(number: Int, morning: Size, woke_in: Str, route: Str) -> Brow
   notes = take_notes(tab, home, districts, bearings(route))
   guess(tab, woke_in)
   expect tab.has_text(css(".verdict"), "Yes!")
-  expect_review(tab, notes, districts)
+  expect_review(tab, notes, home, districts)
   tab
 }
 
