@@ -7,10 +7,18 @@ ul li { display: flex; margin: 0; animation: jot 0.5s calc(var(--step-time) * 0.
 
 .note {
   --sketch-height: 3.2rem;
-  display: grid; align-content: start; gap: 0.15rem; width: 5.7rem; padding: 0.2rem; border: 1px solid var(--rule);
-  border-radius: 3px; background: #fffcf2; font-size: 0.8rem; line-height: 1.1; text-align: center;
+  position: relative; display: grid; grid-template-columns: 100%; align-content: start; gap: 0.15rem; width: 5.7rem; padding: 0.2rem; border: 1px solid var(--rule);
+  border-radius: 3px; background: #fffcf2; font-size: 0.8rem; line-height: 1.1; text-align: center; white-space: normal;
 }
-button.note:hover { border-color: var(--red-ink) }
+.note:hover, .note[aria-pressed="true"] { border-color: var(--red-ink) }
+.note[aria-pressed]::before {
+  content: ""; position: absolute; top: 5px; left: 5px; width: 16px; height: 16px; border: 1px solid var(--faded-ink);
+  border-radius: 3px; background: #fffcf2; color: #fff; font-size: 12px; line-height: 14px;
+}
+.note[aria-pressed="true"]::before { content: "✓" / ""; border-color: var(--red-ink); background: var(--red-ink) }
+.tick { color: var(--red-ink) }
+.tick::before { content: "✓ " }
+.unentered { max-width: 12rem; margin: 0.3rem 0 0; color: var(--faded-ink); font-size: 0.8rem; font-style: italic; line-height: 1.15 }
 .advice { flex: 1 1 14rem; align-self: center; margin: 0; color: var(--faded-ink) }
 .advice b { color: var(--ink) }
 

@@ -3,7 +3,7 @@ import ./atlas/atlas
 import ./drawing { Point, line_through, point }
 import ./game
 import ./rules/clues { Clue, noted }
-import ./rules/scenes { Scene }
+import ./rules/scenes { Scene, has_entered }
 import ./scenery/sketch { Sketch }
 import ./wording { sight_label, sight_noun, whereabouts }
 
@@ -15,11 +15,21 @@ pub view Notebook() {
       <h2>"Her notebook"</h2>
       <div class="pages">
         for offset, clues in @pages key whereabouts(offset) {
-          <div class="page" class.abroad={offset.distance() > 0}>
+          <div
+            class="page"
+            class.abroad={offset.distance() > 0}
+            role="group"
+            aria-label={whereabouts(offset)}
+          >
             <h3>{whereabouts(offset)}</h3>
             <ul>
               for i, clue in clues key i { <li><Note clue={clue}/></li> }
             </ul>
+            if not has_entered(game.scenes, offset) {
+              <p class="unentered">
+                "She hasn't entered this district. Its border is named as if she stood inside it."
+              </p>
+            }
           </div>
         }
         if game.day.moves.is_empty() {
@@ -31,13 +41,17 @@ pub view Notebook() {
   </section>
 }
 
+// A sketch shows the tick that answers it, in the same way whether that's right or wrong.
 view Note(clue: Clue) {
   live village_stem = game.scenes[game.first_seen(clue)].village_stem
+  live tick = game.day.ticks().first_where(it => it.answers(clue))
 
   if clue.sight is :custom(custom) {
+    answer = @tick.map(it => sight_label(it.sight))
     <button
       class="note plain"
       aria-label="Look up {sight_label(clue.sight)}"
+      aria-description={answer.map(label => "Ticked: {label}")}
       on.click={
         atlas.pick_page(clue.offset)
         atlas.turn_to(custom.topic())
@@ -46,9 +60,13 @@ view Note(clue: Clue) {
     >
       <Sketch sight={clue.sight} village_stem={@village_stem}/>
       {sight_noun(clue.sight)}
+      if answer is some(label) { <span class="tick">{label}</span> }
     </button>
   } else {
-    <div class="note"><Sketch sight={clue.sight}/>{sight_noun(clue.sight)}</div>
+    <button class="note plain" aria-pressed={@tick == clue} on.click={game.play(:tick(clue))}>
+      <Sketch sight={clue.sight}/>
+      {sight_noun(clue.sight)}
+    </button>
   }
 }
 
@@ -63,8 +81,8 @@ view FirstAdvice() {
 view LaterAdvice() {
   <p class="advice">
     <b>"The mornings get harder. "</b>
-    "Several districts may keep the same four customs. To tell them apart, walk to a border, or"
-    " cross it and see what the neighbors do."
+    "Several districts may keep the same four customs. To tell them apart, walk to a border and"
+    " tick its sketch, or cross it and tick what the neighbors do."
   </p>
 }
 

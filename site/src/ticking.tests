@@ -1,5 +1,5 @@
 // Ticking the pages of the notebook, in country 4242.
-import test_tabs { BrowserTab, css, role }
+import test_tabs { BrowserTab, css, open_tab, role }
 import ./invention/country { invent }
 import ./looking { bright_districts, guess, outlined_districts, stroll, tick, wake }
 
@@ -22,7 +22,14 @@ pub fn round_to_the_bridge() -> BrowserTab {
   tab
 }
 
+pub const open_country = "Open country to the south"
+
 fn picked_page(tab: BrowserTab) -> List<Text> { tab.texts(css(".page-picker [aria-pressed=true]")) }
+
+// The ticks that are shown by the sketches on a page.
+fn ticked_in_notebook(tab: BrowserTab, page: Str) -> List<Text> {
+  tab.texts(css(".page[aria-label='{page}'] :is(.tick, [aria-pressed=true])"))
+}
 
 fn checked_plates(tab: BrowserTab) -> List<Text> { tab.texts(css("[role=tab]:has(svg)")) }
 
@@ -116,4 +123,103 @@ test "four pages fit a phone, and leave the whole atlas in view on a laptop" {
     expect tab.bounding_box(css(".masthead")).height + tab.bounding_box(css(".atlas")).height
       <= F64(height)
   }
+}
+
+test "a border and a neighbor settle what her own customs can't, and the ticks survive a reload" {
+  tab = three_miles_south()
+  tick(tab, home, "Fences", "Slanted poles")
+  tick(tab, home, "Crops", "Hops")
+  expect bright_districts(tab).size == 15
+  tab.click(open_country)
+  expect bright_districts(tab).size == 7
+
+  tab.click(css(".abroad .note", text: "A fence"))
+  tab.click("Wattle")
+  for _ in 0..2 {
+    expect bright_districts(tab) == ["Calmar"]
+    expect ticked_in_notebook(tab, home) == ["Slanted poles", "Hops", open_country]
+    expect ticked_in_notebook(tab, south) == ["Wattle"]
+    tab.reload()
+    expect picked_page(tab) == [home]
+  }
+}
+
+test "pressing a border's sketch ticks and unticks it" {
+  tab = wake(4242, 4)
+  stroll(tab, [:west, :west])
+  tab.click("The shore to the west")
+  expect bright_districts(tab).size == 10
+  tab.click("The shore to the west")
+  expect bright_districts(tab).size == 44 and ticked_in_notebook(tab, home).is_empty()
+}
+
+test "a wrong tick looks like a right one, and one that answers no sketch shows on none" {
+  tab = three_miles_south()
+  tick(tab, home, "Roofs", "Bell gables")
+  expect tab.count(css(".tick")) == 0
+
+  fence = each("Wattle", "Pickets")
+  tick(tab, south, "Fences", fence)
+  expect tab.texts(css(".abroad li:last-child .note[class='note plain'] > [class=tick]")) == [fence]
+  expect tab.attribute(css(".note:has(.tick)"), "aria-description") == "Ticked: {fence}"
+}
+
+test "a page says so until she has entered its district" {
+  tab = round_to_the_bridge()
+  page = ".page[aria-label='{south}']"
+  expect tab.texts(css("{page} .note")) == ["A river to the east"]
+  expect tab.has_text(css(page), "She hasn't entered this district")
+  expect tab.count(css(".unentered")) == 1
+
+  tab.click("A river to the east")
+  expect bright_districts(tab) == ["Garis"] and picked_page(tab) == [home]
+  stroll(tab, [:west])
+  expect tab.count(css(".unentered")) == 0
+}
+
+test "a tab that missed a tick has its own dropped, and catches up" {
+  tab = three_miles_south()
+  unmarked = tab.stored(:local, "journal") else panic("the walk wasn't saved")
+  tick(tab, south, "Fences", "Wattle")
+  marked = tab.stored(:local, "journal") else panic("the tick wasn't saved")
+  tab.store(:local, "journal", unmarked)
+  tab.store(:local, "journal", marked, is_heard: false)
+  expect ticked_in_notebook(tab, south).is_empty()
+
+  tab.click(open_country)
+  expect ticked_in_notebook(tab, south) == ["Wattle"] and ticked_in_notebook(tab, home).is_empty()
+  expect tab.stored(:local, "journal") == marked
+}
+
+test "two tabs that keep up share their ticks, but each has its own pick" {
+  first = three_miles_south()
+  second = open_tab("/?country=4242")
+  tick(first, south, "Fences", "Wattle")
+  second.click(open_country)
+  expect ticked_in_notebook(first, home) == [open_country] and picked_page(first) == [south]
+  expect ticked_in_notebook(second, south) == ["Wattle"] and picked_page(second) == [home]
+}
+
+test "the same marks fade the same districts, wherever she really woke" {
+  tab = wake(4242, each(1, 5))
+  stroll(tab, [:south, :south, :south])
+  tick(tab, home, "Fences", "Slanted poles")
+  tick(tab, home, "Crops", "Hops")
+  tab.click(open_country)
+  tick(tab, south, "Fences", "Wattle")
+  expect bright_districts(tab) == ["Calmar"]
+}
+
+test "all the ticking can be done by keyboard" {
+  tab = three_miles_south()
+  tab.press_in(open_country, "space")
+  tab.press_in(role(:button, south), "enter")
+  tab.press("3")
+  tab.press_in("Wattle", "space")
+  expect tab.is_focused("Wattle")
+  expect ticked_in_notebook(tab, home) == [open_country]
+  expect ticked_in_notebook(tab, south) == ["Wattle"]
+
+  tab.press_in("Look up Slanted poles", "enter")
+  expect picked_page(tab) == [home]
 }

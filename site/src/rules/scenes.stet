@@ -182,6 +182,11 @@ pub fn walk(country: Country, home: Cell, moves: [Bearing]) -> List<Scene> {
   scenes
 }
 
+// She can sketch a district's border without ever getting past it.
+pub fn has_entered(scenes: [Scene], offset: Offset) -> Bool {
+  scenes.any(scene => scene.spot.offset == offset and scene.spot.stretch is not :border(_))
+}
+
 // A place is the same spot however she comes to it, so one border never makes two clues.
 pub proof fn has_one_name(country: Country, home: Cell, moves: [Bearing], a: Scene, b: Scene) {
   require walk(country, home, moves).has(a) and walk(country, home, moves).has(b)
