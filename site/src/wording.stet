@@ -36,13 +36,16 @@ pub fn sight_noun(sight: Sight) -> Text {
 }
 
 pub fn whereabouts(offset: Offset) -> Text {
-  (down, across) = (offset.south.abs(), offset.east.abs())
+  // A saved tick may have the least Int, whose size is too large for another.
+  (south, east) = (i128(offset.south), i128(offset.east))
+  (down, across) = (max(south, -south), max(east, -east))
+  districts = if down + across == 1 { "district" } else { "districts" }
   north_or_south = if offset.south < 0 { "north" } else { "south" }
   east_or_west = if offset.east < 0 { "west" } else { "east" }
   match (down, across) {
     (0, 0) => "Where she woke"
-    (0, _) => "{across.with_noun("district", "districts")} {east_or_west}"
-    (_, 0) => "{down.with_noun("district", "districts")} {north_or_south}"
+    (0, _) => "{across} {districts} {east_or_west}"
+    (_, 0) => "{down} {districts} {north_or_south}"
     else => "{down} {north_or_south}, {across} {east_or_west}"
   }
 }

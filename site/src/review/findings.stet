@@ -1,7 +1,11 @@
 // What the review has to say.
 import ../rules/clues { Deduction }
+import ../rules/day { Day }
 import ../rules/grid { Bearing, Cell }
+import ../rules/marking { Marking, false_ticks }
 import ../rules/records { Country }
+import ../rules/scenes { Sight }
+import ../wording { sight_label, whereabouts }
 
 pub fn effect_of_clue(country: Country, before: [Cell], after: [Cell]) -> Text {
   left = if after is [only] { "only {country.name_of(only)}" } else { "{after.size}" }
@@ -29,4 +33,24 @@ pub fn shortest_way(telling_walk: [Bearing]) -> Text {
   if telling_walk.is_empty() { return "She could have told without taking a step." }
   directions = telling_walk.map(bearing => Text(bearing.name)).join(", ")
   "It can be settled in {telling_walk.size.with_noun("mile", "miles")}: {directions}."
+}
+
+pub fn comment_on(ticked: Sight, marking: Marking) -> Text {
+  match marking {
+    :right => "{sight_label(ticked)}, right."
+    :mistaken(sketched) => "{sight_label(ticked)}, mistaken. She sketched {sight_label(sketched)}."
+    :unseen => "{sight_label(ticked)}, unseen. Nothing on that page says either way."
+  }
+}
+
+// Names the marks that ruled out the district where she woke, if any did.
+pub fn blame(day: Day, country: Country, home: Cell) -> Text? {
+  var marks = false_ticks(day, country, home).map(
+    tick => "tick for {sight_label(tick.sight)} ({whereabouts(tick.offset)})"
+  )
+  if day.crossed_out.has(home) { marks.push("cross") }
+
+  last = try marks.pop()
+  listed = if marks.is_empty() { last } else { "{marks.join(", her ")} and her {last}" }
+  "Her {listed} ruled out {country.name_of(home)}, where she woke."
 }

@@ -1,6 +1,8 @@
 ol { display: grid; grid-template-columns: repeat(auto-fill, minmax(6.2rem, 1fr)); gap: 0.4rem; margin: 0.5rem 0; padding: 0; list-style: none }
 li { display: grid; margin: 0 }
 p { margin-block: 0 }
+.judgment, .blame { margin-top: 0.2rem; line-height: 1.25 }
+.blame { color: var(--red-ink) }
 
 .clue {
   --sketch-height: 3.2rem;

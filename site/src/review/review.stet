@@ -4,22 +4,28 @@ import ../ledger
 import ../rules/clues { Deduction }
 import ../scenery/sketch { Sketch }
 import ../wording { sight_label, whereabouts }
-import ./findings { effect_of_clue, judgment, shortest_way }
+import ./findings { blame, effect_of_clue, judgment, shortest_way }
 import ./replay
+import ./ticks { MarkedTicks }
 
 pub view Review() {
   <section class="review sheet" aria-label="Review">
     <h2>"How each clue narrowed the map"</h2>
-    <ol>
-      for index, deduction in replay.deductions key index {
-        <li><ClueCard index={index} deduction={deduction}/></li>
-      }
-    </ol>
+    // These come before the cards, which can run far down the page.
     if game.day.pin is some(pin) {
       <p class="judgment">
         "{judgment(game.country, replay.deductions, pin)} {shortest_way(game.start.telling_walk)}"
       </p>
     }
+    if blame(game.day, game.country, game.start.home) is some(words) {
+      <p class="blame">{words}</p>
+    }
+    <ol>
+      for index, deduction in replay.deductions key index {
+        <li><ClueCard index={index} deduction={deduction}/></li>
+      }
+    </ol>
+    <MarkedTicks/>
   </section>
 }
 
