@@ -29,6 +29,11 @@ pub fn judgment(country: Country, deductions: [Deduction], pin: Cell) -> Text {
   "{name} fits all that she saw, but so do {others} other districts."
 }
 
+pub fn seen_enough(miles: Size) -> Text {
+  if miles == 0 { return "She had seen enough as soon as she woke." }
+  "She had seen enough after {miles.with_noun("mile", "miles")}."
+}
+
 pub fn shortest_way(telling_walk: [Bearing]) -> Text {
   if telling_walk.is_empty() { return "She could have told without taking a step." }
   directions = telling_walk.map(bearing => Text(bearing.name)).join(", ")
@@ -45,9 +50,8 @@ pub fn comment_on(ticked: Sight, marking: Marking) -> Text {
 
 // Names the marks that ruled out the district where she woke, if any did.
 pub fn blame(day: Day, country: Country, home: Cell) -> Text? {
-  var marks = false_ticks(day, country, home).map(
-    tick => "tick for {sight_label(tick.sight)} ({whereabouts(tick.offset)})"
-  )
+  var marks = false_ticks(day, country, home)
+    .map(tick => "tick for {sight_label(tick.sight)} ({whereabouts(tick.offset)})")
   if day.crossed_out.has(home) { marks.push("cross") }
 
   last = try marks.pop()

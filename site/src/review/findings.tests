@@ -13,3 +13,5 @@ expect judged([:east], dun) == "Clue 1 ruled out Dun."
 expect judged([:east], cor) == "Clue 2 ruled out Cor."
 expect judged([:east, :east], arn) == "Only Arn fits all that she saw."
 expect shortest_way([]) == "She could have told without taking a step."
+expect seen_enough(0) == "She had seen enough as soon as she woke."
+expect seen_enough(1) == "She had seen enough after 1 mile."

@@ -103,7 +103,7 @@ fn take_notes(
 fn expect_review(tab: BrowserTab, notes: [Note], home: District, districts: [District]) {
   expect tab.count(css(".clue")) == notes.size
 
-  var before = districts.list()
+  var before = districts.list(), deciding_mile: Int? = none
   for i, note in notes {
     after = before.filter(it => note.fits(it, districts))
     card = ".review li:nth-child({i + 1}) .clue"
@@ -138,8 +138,18 @@ fn expect_review(tab: BrowserTab, notes: [Note], home: District, districts: [Dis
     tally = tab.texts(css(".tally"))[0]
     expect tally.starts_with("{heading(note.east, note.south)}: {note.label().lower_ascii()}. ")
     expect tally.contains("rules out {how_many}") and tally.ends_with("leaves {left}.")
+    if after.size == 1 and before.size > 1 { deciding_mile = note.mile }
     before = after
   }
+
+  words = match deciding_mile {
+    none => ""
+    some(0) => "as soon as she woke."
+    some(mile) => "after {mile} mile"
+  }
+
+  judgment = tab.texts(css(".judgment"))[0]
+  expect judgment.contains("seen enough {words}") == (deciding_mile is not none)
 }
 
 fn walk_and_review(number: Int, morning: Size, woke_in: Str, route: Str) -> BrowserTab {

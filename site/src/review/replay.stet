@@ -1,7 +1,7 @@
 // How far the review has got.
 import ../atlas/atlas
 import ../game
-import ../rules/clues { review }
+import ../rules/clues { deciding_clue, review }
 import ../rules/grid { Cell }
 
 const time_per_clue = 2600ms
@@ -10,6 +10,7 @@ var chosen: Size = 0
 var is_paused = false
 
 pub live deductions = review(game.country, game.scenes)
+pub live decider = deciding_clue(@deductions)
 pub live position = min(@chosen, @deductions.size - 1)
 pub live current = @deductions[@position]
 pub live ruled_out = left_before(@position).filter(cell => not @current.remaining.has(cell))
@@ -39,6 +40,7 @@ task play_through {
   for index in 0..@deductions.size {
     if @is_paused { return }
     show(index)
+    if @decider == index { return }
     await sleep(time_per_clue)
   }
 }

@@ -4,7 +4,7 @@ import ../ledger
 import ../rules/clues { Deduction }
 import ../scenery/sketch { Sketch }
 import ../wording { sight_label, whereabouts }
-import ./findings { blame, effect_of_clue, judgment, shortest_way }
+import ./findings { blame, effect_of_clue, judgment, seen_enough, shortest_way }
 import ./replay
 import ./ticks { MarkedTicks }
 
@@ -14,7 +14,11 @@ pub view Review() {
     // These come before the cards, which can run far down the page.
     if game.day.pin is some(pin) {
       <p class="judgment">
-        "{judgment(game.country, replay.deductions, pin)} {shortest_way(game.start.telling_walk)}"
+        "{judgment(game.country, replay.deductions, pin)} "
+        if replay.decider is some(index) {
+          "{seen_enough(game.first_seen(replay.deductions[index].clue))} "
+        }
+        {shortest_way(game.start.telling_walk)}
       </p>
     }
     if blame(game.day, game.country, game.start.home) is some(words) {

@@ -1,5 +1,6 @@
 import test_tabs { BrowserTab, css, open_tab, wait }
-import ../looking { bright_districts, drawn_customs, guess, stroll }
+import ../looking { bright_districts, drawn_customs, guess, outlined_districts, stroll }
+import ../ticking { round_to_the_bridge }
 
 with test_tabs
 
@@ -81,4 +82,28 @@ test "each clue says which district it was seen in" {
   (home, neighbor) = ("Where she woke", "1 district north")
   expect tab.texts(css(".clue small")) == [home, home, home, neighbor, neighbor]
   expect drawn_customs(tab, "li:nth-child(5) .clue") == [:ending(:ovo)]
+}
+
+test "the replay stops at the clue that left one district, and later cards can still be picked" {
+  tab = round_to_the_bridge()
+  tab.click("A river to the east")
+  stroll(tab, [:west, :west])
+  guess(tab, "Garis")
+  expect tab.texts(css(".verdict")) == ["Yes! She woke in Garis. 65 points"]
+  expect tab.has_text(css(".judgment"), "She had seen enough after 2 miles.")
+
+  wait(1m)
+  expect tab.count(css(".clue")) == 15 and outlined_districts(tab).is_empty()
+  expect tab.texts(css(".clue[aria-pressed=true] .what")) == ["4. Open country to the east"]
+
+  tab.click(css("li:nth-child(14) .clue"))
+  expect tab.texts(css(".clue[aria-pressed=true] .what")) == ["14. Names in -ac"]
+  expect outlined_districts(tab) == ["Baris"]
+}
+
+test "a clue's outline goes by where she woke, and not by her pin" {
+  tab = round_to_the_bridge()
+  guess(tab, "Calmar")
+  tab.click(css("li:last-child .clue"))
+  expect outlined_districts(tab) == ["Baris"]
 }

@@ -27,6 +27,7 @@ test "four right ticks cost nothing, and none is blamed" {
     "Where she woke: Open country to the south, right.",
     "1 district south: Wattle, right.",
   ]
+  expect tab.has_text(css(".judgment"), "She had seen enough after 3 miles.")
   expect tab.count(css(".blame")) == 0 and tab.texts(css(".clue .count")) == counts
 }
 
@@ -89,7 +90,7 @@ test "a tour that was saved before there were pages opens with its tick on where
   guess(tab, "Alwen")
   expect tab.texts(css(".verdict")) == ["Yes! She woke in Alwen. 100 points"]
   expect tab.texts(css(".ticks li")) == ["Where she woke: Upswept eaves, right."]
-  expect tab.count(css(".blame")) == 0
+  expect tab.count(css(".blame")) == 0 and not tab.has_text(css(".review"), "seen enough")
 }
 
 test "a saved tick for a page that no walk could reach is kept, and is false" {

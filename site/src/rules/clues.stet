@@ -111,6 +111,17 @@ pub fn review(country: Country, scenes: [Scene]) -> List<Deduction> {
   })
 }
 
+// Which clue first left just one district, if any did.
+pub fn deciding_clue(deductions: [Deduction]) -> Size? {
+  claim (result is none) == every step in deductions { step.remaining.size != 1 }
+  claim if result is some(index) {
+    deductions[index].remaining.size == 1
+      and every earlier in 0..index { deductions[earlier].remaining.size != 1 }
+  }
+
+  deductions.find_where(step => step.remaining.size == 1)
+}
+
 // Wherever she walks, nothing that she sees can rule out the district where she really woke.
 pub proof fn never_misleads(country: Country, home: Cell, moves: [Bearing]) {
   require country.cells().has(home)
