@@ -56,7 +56,8 @@ pub fn pick_page(offset: Offset) { @picked_page = offset }
 fn tick_for(custom: Custom) -> Clue { Clue { offset: @page, sight: :custom(custom) } }
 
 fn has_tick(plate: Topic) -> Bool {
-  game.day.ticks().any(it => it.offset == @page and it.sight is :custom(custom) and custom.topic() == plate)
+  game.day.ticks()
+    .any(it => it.offset == @page and it.sight is :custom(custom) and custom.topic() == plate)
 }
 
 fn use_tool(cell: Cell) {

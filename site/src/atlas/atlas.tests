@@ -1,6 +1,6 @@
 import test_tabs { css, open_tab, role, wait }
 import ../invention/country { invent }
-import ../looking { bright_districts, drawn_customs, guess }
+import ../looking { bright_districts, drawn_customs, guess, stroll, wake }
 import ../rules/grid { Bearing }
 
 with test_tabs
@@ -142,4 +142,32 @@ test "at any width, every custom's symbol and name fit inside its entry in the l
       for i, symbol in tab.bounding_boxes(css(".caption svg")) { expect symbol.x > entries[i].x }
     }
   }
+}
+
+test "a tick stops the spread, so that the map fades at once" {
+  tab = wake(4242, 4)
+  stroll(tab, [:west, :west])
+  (label, left) = each(("The shore to the west", 10), ("Upswept eaves", 21))
+  tab.click("Roofs")
+  tab.click("Watch them spread")
+  expect tab.is_visible("Year 0")
+  tab.click(label)
+  expect tab.is_visible("Watch them spread") and tab.count(css(".unreached")) == 0
+  expect bright_districts(tab).size == left
+
+  // Other moves let it play on.
+  tab.click("Watch them spread")
+  tab.click("Quenia")
+  expect tab.is_visible("Year 0")
+}
+
+test "a picked clue stops the spread, even if it's the one that was showing" {
+  tab = wake(4242, 1)
+  stroll(tab, [:south, :south])
+  guess(tab, "Alwen")
+  (card, left) = each((1, 21), (3, 7))
+  tab.click("Watch them spread")
+  expect tab.is_visible("Year 0") and bright_districts(tab).size == 44
+  tab.click(css("li:nth-child({card}) .clue"))
+  expect tab.is_visible("Watch them spread") and bright_districts(tab).size == left
 }

@@ -26,8 +26,10 @@ pub fn is_unreached(topic: Topic, cell: Cell) -> Bool {
 }
 
 pub view ChronicleButton(topic: Topic, on.start) {
-  task stop_when_the_page_turns {
-    restart on topic, game.stage
+  live ticks = game.day.ticks()
+
+  task stop_when_the_map_changes {
+    restart on topic, game.stage, @ticks
 
     play.stop()
   }

@@ -1,5 +1,6 @@
 // How far the review has got.
 import ../atlas/atlas
+import ../atlas/chronicle
 import ../game
 import ../rules/clues { deciding_clue, review }
 import ../rules/grid { Cell }
@@ -24,6 +25,7 @@ pub fn pause() { @is_paused = true }
 
 pub fn pause_at(index: Size) {
   pause()
+  chronicle.play.stop()
   show(index)
 }
 
