@@ -5,6 +5,7 @@ import ./game
 import ./rules/clues { Clue, noted }
 import ./rules/scenes { Scene, has_entered }
 import ./scenery/sketch { Sketch }
+import ./unbroken { Unbroken }
 import ./wording { sight_label, sight_noun, whereabouts }
 
 pub view Notebook() {
@@ -60,7 +61,7 @@ view Note(clue: Clue) {
     >
       <Sketch sight={clue.sight} village_stem={@village_stem}/>
       {sight_noun(clue.sight)}
-      if answer is some(label) { <span class="tick">{label}</span> }
+      if answer is some(label) { <span class="tick"><Unbroken text={label}/></span> }
     </button>
   } else {
     <button class="note plain" aria-pressed={@tick == clue} on.click={game.play(:tick(clue))}>

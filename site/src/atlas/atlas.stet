@@ -9,6 +9,7 @@ import ../rules/clues { Clue }
 import ../rules/customs { Custom, Topic }
 import ../rules/grid { Cell, Offset }
 import ../scenery/sketch { Sketch }
+import ../unbroken { Unbroken }
 import ../wording { whereabouts }
 import ./chronicle { ChronicleButton }
 import ./map { CountryMap }
@@ -164,7 +165,7 @@ view Legend() {
         <Sketch sight={:custom(history.custom)}/>
         <span class="caption">
           <svg viewBox="-5 -5 10 10" aria-hidden="true"><path d={symbols[tint]}/></svg>
-          {history.custom.label()}
+          <Unbroken text={history.custom.label()}/>
         </span>
       </button>
     }

@@ -3,6 +3,7 @@ import ../game
 import ../ledger
 import ../rules/clues { Deduction }
 import ../scenery/sketch { Sketch }
+import ../unbroken { Unbroken }
 import ../wording { sight_label, whereabouts }
 import ./findings { blame, effect_of_clue, judgment, seen_enough, shortest_way }
 import ./replay
@@ -22,7 +23,7 @@ pub view Review() {
       </p>
     }
     if blame(game.day, game.country, game.start.home) is some(words) {
-      <p class="blame">{words}</p>
+      <p class="blame"><Unbroken text={words}/></p>
     }
     <ol>
       for index, deduction in replay.deductions key index {
@@ -45,7 +46,7 @@ view ClueCard(index: Size, deduction: Deduction) {
     on.click={replay.pause_at(index)}
   >
     <Sketch sight={@clue.sight} village_stem={game.scenes[game.first_seen(@clue)].village_stem}/>
-    <span class="what">"{index + 1}. {sight_label(@clue.sight)}"</span>
+    <span class="what"><Unbroken text="{index + 1}. {sight_label(@clue.sight)}"/></span>
     <small>{whereabouts(@clue.offset)}</small>
     <svg class="bar" viewBox="0 0 {@all} 3" aria-hidden="true">
       <rect class="before" width={@before} height="3"/>
@@ -61,7 +62,8 @@ pub view Outcome() {
   live home = game.country.name_of(game.start.home)
 
   <p class="tally" role="status">
-    <b>"{whereabouts(@clue.offset)}: {sight_label(@clue.sight).lower_ascii()}. "</b>
+    <b><Unbroken text="{whereabouts(@clue.offset)}: {sight_label(@clue.sight).lower_ascii()}."/></b>
+    " "
     {effect_of_clue(game.country, replay.left_before(replay.position), replay.current.remaining)}
   </p>
   <footer>

@@ -107,3 +107,16 @@ test "a clue's outline goes by where she woke, and not by her pin" {
   tab.click(css("li:last-child .clue"))
   expect outlined_districts(tab) == ["Baris"]
 }
+
+test "an ending stays on one line with its hyphen" {
+  set_time_limit(120s)
+  tab = round_to_the_bridge()
+  stroll(tab, [:west, :west])
+  guess(tab, "Garis")
+  tab.click(css("li:nth-child(14) .clue"))
+  expect tab.texts(css(".clue .ending, .tally .ending")) == ["-ac", "-ac."]
+  for width in [320, 360, 897, 1280] {
+    tab.resize(width, 800)
+    for box in tab.bounding_boxes(css(".ending")) { expect box.height < 20.0 }
+  }
+}

@@ -1,6 +1,7 @@
 // After the guess: how her ticks turned out.
 import ../game
 import ../rules/marking { mark }
+import ../unbroken { Unbroken }
 import ../wording { whereabouts }
 import ./findings { comment_on }
 import ./replay
@@ -15,7 +16,7 @@ pub view MarkedTicks() {
         marking = mark(tick, @notebook)
         <li class.right={marking == :right} class.mistaken={marking is :mistaken(_)}>
           <i>"{whereabouts(tick.offset)}: "</i>
-          {comment_on(tick.sight, marking)}
+          <Unbroken text={comment_on(tick.sight, marking)}/>
         </li>
       }
     </ul>

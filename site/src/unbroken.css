@@ -1,0 +1,1 @@
+.ending { white-space: nowrap }
