@@ -171,3 +171,14 @@ test "a picked clue stops the spread, even if it's the one that was showing" {
   tab.click(css("li:nth-child({card}) .clue"))
   expect tab.is_visible("Watch them spread") and bright_districts(tab).size == left
 }
+
+test "in country 4242, no peak touches a name" {
+  tab = open_tab("/?country=4242")
+  tab.resize(1280, 800)
+  peaks = tab.bounding_boxes(css(".peak"))
+  names = tab.texts(css(".name"))
+  expect peaks.size > 0 and names.has("Arddal")
+  for i, box in tab.bounding_boxes(css(".name")) {
+    if peaks.any(peak => peak.overlaps(box)) { panic("a peak touches {names[i]}") }
+  }
+}

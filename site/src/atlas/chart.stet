@@ -6,6 +6,7 @@ import ../drawing { Point, line_through, point }
 import ../rules/grid { Bearing, Cell }
 import ../rules/records { Border, Country }
 import ../rules/scenes { Spot }
+import ./spacing { below_the_symbol, name_bounds, peak_bounds, place_name, place_peaks }
 
 pub const width = 710
 pub const height = 580
@@ -13,7 +14,8 @@ const cell_size = 68.0
 const margin = point(49.0, 52.0)
 const pieces = 12  // How many straight lines a border or a road is drawn with.
 
-pub data Region { key cell: Cell, outline: Text, center: Point }
+// `name_shift` leads from the center to the name.
+pub data Region { key cell: Cell, outline: Text, center: Point, name_shift: Point }
 
 pub data Chart {
   regions: List<Region>,
@@ -26,22 +28,32 @@ pub data Chart {
 
 // The regions are in the same order as the country's districts.
 pub fn survey(country: Country) -> Chart {
-  regions = country.cells().map(cell => {
-    outline = Bearing.all.flat_map(side => border_line(country, cell, side))
-    Region {
-      cell,
-      outline: line_through(outline) + "Z",
-      center: warp(country, middle(country, cell)),
-    }
+  centers = country.cells().map(cell => warp(country, middle(country, cell)))
+
+  // This has each name, in its usual place until it's been placed, and then each peak.
+  var taken = List.filled_by(centers.size, i => {
+    name_bounds(country.districts[i].name, centers[i] + below_the_symbol)
   })
 
-  ranges = lines_of(country, :mountains)
+  peaks = lines_of(country, :mountains).flat_map(line => place_peaks(line, taken))
+  taken.append(peaks.map(peak_bounds))
+
+  var regions = List<Region>()
+  for i, district in country.districts {
+    (cell, center) = (district.cell, centers[i])
+    outline = Bearing.all.flat_map(side => border_line(country, cell, side))
+    _ = taken.remove(i)
+    name_shift = place_name(district.name, center, outline, taken)
+    taken.insert(i, name_bounds(district.name, center + name_shift))
+    regions.push(Region { cell, outline: line_through(outline) + "Z", center, name_shift })
+  }
+
   Chart {
     regions,
     coast: lines_of(country, :shore).map(line => line_through(line)).join(""),
     roads: all_roads(country),
     rivers: lines_of(country, :river).map(line => line_through(line)),
-    peaks: ranges.flat_map(line => [line[1], line[4], line[8], line[11]]).sorted_by(it => it.y),
+    peaks: peaks.sorted_by(it => it.y),
     compass_rose: emptiest_corner(regions),
   }
 }

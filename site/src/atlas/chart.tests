@@ -1,4 +1,5 @@
 import ../invention/country { invent }
+import ./spacing { crowding }
 
 test "the coast fits on the page" (number: u32) {
   for at in lines_of(invent(number), :shore).flatten() {
@@ -40,4 +41,45 @@ test "a border has peaks along it just where the records say" (number: u32) {
       expect on_line == if district.borders.toward(side) == :mountains { 4 } else { 0 }
     }
   }
+}
+
+// A line that runs east from a point inside crosses the outline an odd number of times.
+fn is_inside(at: Point, outline: [Point]) -> Bool {
+  var crossings = 0
+  for i, from in outline {
+    to = outline[(i + 1) % outline.size]
+    if (from.y > at.y) == (to.y > at.y) { continue }
+    if from.mix(to, (at.y - from.y) / (to.y - from.y)).x > at.x { crossings += 1 }
+  }
+
+  crossings % 2 == 1
+}
+
+fn stray_names(country: Country) -> Int {
+  survey(country).regions.count(region => {
+    outline = Bearing.all.flat_map(side => border_line(country, region.cell, side))
+    middle_of_name = region.center + region.name_shift + point(0.0, -4.0)
+    not is_inside(middle_of_name, outline)
+  })
+}
+
+test "the middle of each name is in its own district" (number: u32) {
+  expect stray_names(invent(number)) == 0
+}
+
+// One of its names would be clear of the peaks only in the next district.
+expect stray_names(invent(3_755_959_805)) == 0
+
+fn crowded_names(country: Country) -> Int {
+  chart = survey(country)
+  peaks = chart.peaks.map(peak_bounds)
+  chart.regions.count(region => {
+    name = name_bounds(country.name_of(region.cell), region.center + region.name_shift)
+    crowding(name, peaks) > 0.0
+  })
+}
+
+// A narrow district between two ranges may have no room at all.
+test "fewer than one name in 100 touches a peak" {
+  expect List.filled_by(100, i => crowded_names(invent(i + 1))).sum() < 44
 }

@@ -64,7 +64,7 @@ view Terrain() {
   }
   <path class="coast" d={game.chart.coast}/>
   for i, peak in game.chart.peaks key i {
-    <g class="peak" transform="{moved_to(peak)} scale({0.9 + 0.15 * F64(i % 3)})">
+    <g class="peak" transform="{moved_to(peak)} scale({0.8 + 0.1 * F64(i % 3)})">
       <path d="M-9 5L0 -9L9 5"/>
       <path class="shaded" d="M0 -9L9 5H2L-1 -2Z"/>
     </g>
@@ -75,6 +75,7 @@ view Lettering(topic: Topic, possible: [Cell]) {
   live birthplaces = legend(game.country, topic).map(history => history.birthplace)
 
   for i, district in game.country.districts {
+    shift = game.chart.regions[i].name_shift
     <g
       class="lettering"
       class.faded={not possible.has(district.cell)}
@@ -82,7 +83,7 @@ view Lettering(topic: Topic, possible: [Cell]) {
     >
       if @birthplaces.has(district.cell) { <circle class="birthplace" r="7.5"/> }
       <path class="symbol" d={symbols[tint(game.country, district.custom(topic))]}/>
-      <text class="name" y="17">{district.name}</text>
+      <text class="name" x={shift.x} y={shift.y}>{district.name}</text>
     </g>
   }
 }

@@ -1,0 +1,54 @@
+// Keeps the map's peaks and names out of each other's way.
+import ../drawing { Point, point }
+
+pub data Bounds { low: Point, high: Point }
+
+pub const below_the_symbol = point(0.0, 17.0)
+const above_the_symbol = point(0.0, -10.0)
+const half_a_letter = 3.4  // A little over the average, since fonts differ.
+
+// Where each of a border's four peaks may stand along its line. The usual place is first.
+const peak_places: List<List<Int>> = [[1, 2], [4, 3, 5], [8, 7, 9], [11, 10]]
+
+// `at` is the middle of the name's baseline.
+pub fn name_bounds(name: Str, at: Point) -> Bounds {
+  reach = half_a_letter * F64(name.size)
+  Bounds { low: at + point(-reach, -11.0), high: at + point(reach, 3.0) }
+}
+
+pub fn peak_bounds(at: Point) -> Bounds {
+  Bounds { low: at + point(-9.0, -9.0), high: at + point(9.0, 5.0) }
+}
+
+// The area that it shares with the others.
+pub fn crowding(bounds: Bounds, others: [Bounds]) -> F64 {
+  others.sum(other => {
+    shared = bounds.high.min(other.high) - bounds.low.max(other.low)
+    max(shared.x, 0.0) * max(shared.y, 0.0)
+  })
+}
+
+// A peak slides along its border to clear the names.
+pub fn place_peaks(border: [Point], names: [Bounds]) -> List<Point> {
+  peak_places.map(places => {
+    places.map(i => border[i]).min_by(at => crowding(peak_bounds(at), names))
+      else panic("a peak has no place")
+  })
+}
+
+// Whether the middle of a name stops well short of the nearest stretch of its district's border.
+fn stays_inside(shift: Point, crossroads: Point, outline: [Point]) -> Bool {
+  middle = shift + point(0.0, -4.0)
+  nearest = outline.min_by(at => (at - crossroads - middle).length_squared()) else return true
+  middle.length() + 3.0 < (nearest - crossroads).length()
+}
+
+// Where a name goes, from its crossroads. If it's crowded, it moves aside, or else above.
+pub fn place_name(name: Str, crossroads: Point, outline: [Point], obstacles: [Bounds]) -> Point {
+  shifts = [below_the_symbol, above_the_symbol].flat_map(
+    row => [0.0, 4.0, -4.0, 8.0, -8.0, 12.0, -12.0].map(aside => row + point(aside, 0.0))
+  )
+  inside = shifts.filter(shift => stays_inside(shift, crossroads, outline))
+  inside.min_by(shift => crowding(name_bounds(name, crossroads + shift), obstacles))
+    else below_the_symbol
+}
