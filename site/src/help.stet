@@ -47,8 +47,16 @@ pub view Help(on.close) {
     <p>
       <b>"Borders. "</b>
       "It's two miles from a crossroads to a border, where she finds a river, mountains, the shore"
-      " or open country. What she sees beyond it belongs to the neighbor, so don't tick that."
-      " Look instead for a district that has such a neighbor."
+      " or open country. What she sees beyond it goes on another page of her notebook, such as"
+      " “1 district south”."
+    </p>
+    <p>
+      <b>"Ticks. "</b>
+      "Each page has its own. Pick a page in the atlas, or press a custom's sketch, and tick that"
+      " custom in the legend. Press a border's sketch to tick or untick it. A district fades if any"
+      " tick would be false had she woken there. With a pin placed, the map outlines the district"
+      " that the page would be. Ticks are free, and the review marks each one right, mistaken or"
+      " unseen. By keyboard, Tab goes to each of these, and Enter or Space presses it."
     </p>
     <p>
       <b>"Points. "</b>

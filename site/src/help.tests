@@ -21,3 +21,11 @@ test "she doesn't wander off while the help is open" {
   tab.click("Back to the road")
   expect tab.count(css(".help")) == 0 and tab.is_visible("12 miles before dark")
 }
+
+test "the help explains pages, borders and the marking" {
+  tab = open_tab("/?country=7")
+  tab.click("How to play")
+  for words in ["Pick a page", "Press a border's sketch", "right, mistaken or unseen"] {
+    expect tab.has_text(css(".help"), words)
+  }
+}
