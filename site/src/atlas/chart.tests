@@ -43,23 +43,21 @@ test "a border has peaks along it just where the records say" (number: u32) {
   }
 }
 
-// A line that runs east from a point inside crosses the outline an odd number of times.
-fn is_inside(at: Point, outline: [Point]) -> Bool {
-  var crossings = 0
-  for i, from in outline {
-    to = outline[(i + 1) % outline.size]
-    if (from.y > at.y) == (to.y > at.y) { continue }
-    if from.mix(to, (at.y - from.y) / (to.y - from.y)).x > at.x { crossings += 1 }
-  }
+// Seen from a point inside, the outline goes all the way round.
+fn encircles(outline: [Point], at: Point) -> Bool {
+  turns = List.filled_by(outline.size, i => {
+    (from, to) = (outline[i] - at, outline[(i + 1) % outline.size] - at)
+    from.cross(to).atan2(from.dot(to))
+  })
 
-  crossings % 2 == 1
+  turns.sum().abs() > 3.0
 }
 
 fn stray_names(country: Country) -> Int {
   survey(country).regions.count(region => {
     outline = Bearing.all.flat_map(side => border_line(country, region.cell, side))
     middle_of_name = region.center + region.name_shift + point(0.0, -4.0)
-    not is_inside(middle_of_name, outline)
+    not encircles(outline, middle_of_name)
   })
 }
 
@@ -67,8 +65,8 @@ test "the middle of each name is in its own district" (number: u32) {
   expect stray_names(invent(number)) == 0
 }
 
-// One of its names would be clear of the peaks only in the next district.
-expect stray_names(invent(3_755_959_805)) == 0
+// Each has a name that would lie in the next district, if it moved clear of a peak or didn't move.
+expect [752, 8708, 42_489, 3_755_959_805].all(number => stray_names(invent(number)) == 0)
 
 fn crowded_names(country: Country) -> Int {
   chart = survey(country)

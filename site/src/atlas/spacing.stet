@@ -36,11 +36,16 @@ pub fn place_peaks(border: [Point], names: [Bounds]) -> List<Point> {
   })
 }
 
-// Whether the middle of a name stops well short of the nearest stretch of its district's border.
-fn stays_inside(shift: Point, crossroads: Point, outline: [Point]) -> Bool {
-  middle = shift + point(0.0, -4.0)
-  nearest = outline.min_by(at => (at - crossroads - middle).length_squared()) else return true
-  middle.length() + 3.0 < (nearest - crossroads).length()
+// A line that runs east from a point inside crosses the outline an odd number of times.
+fn is_inside(at: Point, outline: [Point]) -> Bool {
+  var crossings = 0
+  for i, from in outline {
+    to = outline[(i + 1) % outline.size]
+    if (from.y > at.y) == (to.y > at.y) { continue }
+    if from.mix(to, (at.y - from.y) / (to.y - from.y)).x > at.x { crossings += 1 }
+  }
+
+  crossings % 2 == 1
 }
 
 // Where a name goes, from its crossroads. If it's crowded, it moves aside, or else above.
@@ -48,7 +53,9 @@ pub fn place_name(name: Str, crossroads: Point, outline: [Point], obstacles: [Bo
   shifts = [below_the_symbol, above_the_symbol].flat_map(
     row => [0.0, 4.0, -4.0, 8.0, -8.0, 12.0, -12.0].map(aside => row + point(aside, 0.0))
   )
-  inside = shifts.filter(shift => stays_inside(shift, crossroads, outline))
+
+  // The middle of the name has to stay in its own district.
+  inside = shifts.filter(shift => is_inside(crossroads + shift + point(0.0, -4.0), outline))
   inside.min_by(shift => crowding(name_bounds(name, crossroads + shift), obstacles))
     else below_the_symbol
 }
