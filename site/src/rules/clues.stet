@@ -9,9 +9,20 @@ import ./scenes { Scene, Sight, could_see, walk }
 pub data Clue { offset: Offset, sight: Sight }
 pub Clue is Json
 
-// Whether both are on one page, and about the same plate or the same side. If they also differ,
-// they're rivals.
+// Two things that one page could have in the same place. This is for the claims alone.
+pub spec fn are_rivals(a: Clue, b: Clue) -> Bool {
+  a.offset == b.offset and a.sight != b.sight and match (a.sight, b.sight) {
+    (:custom(:roof(_)), :custom(:roof(_))) | (:custom(:crop(_)), :custom(:crop(_))) => true
+    (:custom(:fence(_)), :custom(:fence(_))) | (:custom(:ending(_)), :custom(:ending(_))) => true
+    (:border(side, _), :border(other_side, _)) => side == other_side
+    else => false
+  }
+}
+
+// Whether both are on one page, and about the same plate or the same side.
 pub fn Clue.answers(self, other: Clue) -> Bool {
+  claim result == (self == other or are_rivals(self, other))
+
   @offset == other.offset and match (@sight, other.sight) {
     (:custom(mine), :custom(theirs)) => mine.topic() == theirs.topic()
     (:border(mine, _), :border(theirs, _)) => mine == theirs

@@ -38,6 +38,11 @@ pub fn Day.new() -> Day { Day {} }
 
 // The ticks of every page. The old ones belong to where she woke.
 pub fn Day.ticks(self) -> List<Clue> {
+  claim result.size == @ticked.size + @page_ticks.size and result[@ticked.size..] == @page_ticks
+  claim every i in 0..@ticked.size {
+    result[i] == Clue { offset: Offset { east: 0, south: 0 }, sight: :custom(@ticked[i]) }
+  }
+
   @ticked.map(custom => Clue { offset: Offset {}, sight: :custom(custom) }) + @page_ticks
 }
 
