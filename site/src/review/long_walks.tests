@@ -2,7 +2,7 @@
 // and the records alone. It uses none of the game's own scenes, clues or wording.
 import test_tabs { BrowserTab, css }
 import ../invention/country { invent }
-import ../looking { bright_districts, drawn_sights, guess, outlined_districts, stroll, wake }
+import ../looking { bright_districts, drawn_sights, guess, outlined_districts, stroll, tick, wake }
 import ../rules/grid { Bearing }
 import ../rules/records { District }
 import ../rules/scenes { Sight }
@@ -100,6 +100,18 @@ fn take_notes(
   notes
 }
 
+fn tick_every_sketch(tab: BrowserTab, notes: [Note]) {
+  for note in notes {
+    page = heading(note.east, note.south)
+    match note.sight {
+      :custom(custom) => tick(tab, page, custom.topic().title, custom.label())
+      :border(_, _) => tab.click(css(".page[aria-label='{page}'] .note", text: note.label()))
+    }
+  }
+
+  expect tab.count(css(".note .tick, .note[aria-pressed=true]")) == notes.size
+}
+
 fn expect_review(tab: BrowserTab, notes: [Note], home: District, districts: [District]) {
   expect tab.count(css(".clue")) == notes.size
 
@@ -157,9 +169,14 @@ fn walk_and_review(number: Int, morning: Size, woke_in: Str, route: Str) -> Brow
   home = districts.first_where(it => it.name == woke_in) else panic("there's no such district")
   tab = wake(number, morning)
   notes = take_notes(tab, home, districts, bearings(route))
+  tick_every_sketch(tab, notes)
+  left_by_ticks = bright_districts(tab)
+
   guess(tab, woke_in)
   expect tab.has_text(css(".verdict"), "Yes!")
   expect_review(tab, notes, home, districts)
+  expect bright_districts(tab) == left_by_ticks
+  expect tab.count(css(".ticks .right")) == notes.size and tab.count(css(".blame")) == 0
   tab
 }
 

@@ -60,6 +60,7 @@ test "whatever was saved, the tour can be scored, played to its end and saved ag
 
   days = journal.resume(1, country, starts).finished_days()
   expect days.size == 2 and days.all(day => 0 <= day.points(arn) <= 100)
+  expect days.all(day => day.districts_left(country).size <= 4)
   expect json.try_decode<Journal>(json.encode(journal)) == journal
 }
 
