@@ -1,5 +1,5 @@
 // Ticking the pages of the notebook, in country 4242.
-import test_tabs { BrowserTab, css, open_tab, role }
+import test_tabs { BrowserTab, css, open_blank_tab, open_tab, role, wait }
 import ./invention/country { invent }
 import ./looking { bright_districts, guess, outlined_districts, stroll, tick, wake }
 
@@ -222,4 +222,25 @@ test "all the ticking can be done by keyboard" {
 
   tab.press_in("Look up Slanted poles", "enter")
   expect picked_page(tab) == [home]
+}
+
+test "on a phone, a border is ticked by a tap, and a custom's sketch brings up its page's legend" {
+  set_time_limit(120s)
+  three_miles_south().close()
+  tab = open_blank_tab()
+  tab.add_touch_screen()
+  tab.resize(360, 640)
+  tab.visit("/?country=4242")
+  wait(2s)
+  tab.tap(open_country)
+  wait(1s)  // The next sketch scrolls to the same spot, where Stet would drop a double tap.
+  tab.tap("Look up Wattle")
+  wait(1s)
+  for box in tab.bounding_boxes(css(".page-picker, .legend")) {
+    expect 0.0 <= box.y and box.y + box.height <= 640.0
+  }
+
+  tab.tap("Wattle")
+  expect ticked_in_notebook(tab, home) == [open_country]
+  expect ticked_in_notebook(tab, south) == ["Wattle"]
 }

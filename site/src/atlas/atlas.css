@@ -7,6 +7,7 @@ header :global([role="tab"]) { gap: 0.1rem }
 .page-picker > span { flex: none; width: 4.2em; color: var(--faded-ink) }
 .page-picker .segmented { display: flex; flex: 0 1 auto; flex-wrap: wrap; min-width: 0 }
 .page-picker button { min-height: 1.7rem; padding: 0 0.3rem; font-size: inherit; opacity: 1 }
+.page-picker [aria-pressed="false"] + [aria-pressed="false"] { border-radius: 0; box-shadow: -1px 0 var(--rule) }
 .page-picker button[aria-pressed="true"] { color: var(--red-ink) }
 
 .legend { display: grid; grid-template-columns: repeat(4, minmax(0, 1fr)); gap: 0.4rem; container-type: inline-size }
