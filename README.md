@@ -25,7 +25,7 @@ It's a web page of HTML and SVG, written in Stet. Stet's pages are experimental,
 - The review marks each tick right (that page has that sketch), mistaken (it has a rival) or unseen (it has neither). If her marks ruled out the district where she woke, it names every tick or cross that did, which may be an unseen tick.
 - It says after which mile her clues first left one district, if they did, and the replay stops at that clue.
 - A tick or a picked clue stops "Watch them spread".
-- Ticks that were saved before there were pages belong to "Where she woke".
+- Ticks that were saved before there were pages belong to "Where she woke". A tab that's still open from then can read the new saves, but drops the new ticks if it saves.
 
 ## Limits
 
@@ -40,7 +40,7 @@ The proofs are about the plain functions in rules/, and hold for calls that retu
 
 **The scenery and the atlas come from the same records.**
 - Proved: a walk starts at her own crossroads. Each move takes her a mile along a road in its direction, and she stops early only where there's no road. Each scene lists all that the records put at that spot, and nothing else. A border is the same spot from either side.
-- Tested: a picture has the customs that its scene lists and no others, and the right kind of border. The map's tints, symbols, rivers, ranges and coast match the records. The legend fits a phone.
+- Tested: a picture has the customs that its scene lists and no others, and the right kind of border. The map's tints, symbols, rivers, ranges and coast match the records. The legend fits a phone. A name stays in its district, and fewer than one in 100 touches a peak, for want of room.
 - Tested by pixels: every custom and border can be seen on the road, in the notebook and in the review, and every custom in the legend too. Each roof, crop, fence and border matches an approved picture and differs from its rivals, a roof by its shape alone. That's on a wide screen in the morning, and not on a phone or at dusk.
 
 **She only wakes where a short walk singles out one district.**
@@ -50,15 +50,22 @@ The proofs are about the plain functions in rules/, and hold for calls that retu
 
 **The review uses exactly the clues that came into view.**
 - Proved: it has every sight of every scene that she passed, once for each district that it was in, and nothing else. What she saw at an earlier mile comes first. Each step leaves just the districts that fit the clues so far, and never drops the one where she woke.
-- Tested: the cards, counts and map agree with notes taken from the screen at each mile, on long walks in four countries. Those turn corners, double back, and reach a pass, a river and a shore from the far side. A quick second click can't hurry her past a scene.
+- Tested: the cards, counts and map agree with notes taken from the screen at each mile, on long walks in four countries with every sketch ticked. Wrong ticks don't change them. The walks turn corners, double back, and reach a pass, a river and a shore from the far side. A quick second click can't hurry her past a scene.
 - Tested: each review and each morning opens as it would in a fresh tab, with the whole map in view.
+
+**Ticks narrow the map as clues do, and give nothing away.**
+- Proved: her marks leave a district just when it isn't crossed out and every tick would be true had she woken there. That goes only by her marks and the atlas.
+- Proved: right ticks never fade the district where she woke. No two of her sketches are rivals, so all can be ticked at once. If they are, with no other mark, the map leaves exactly the districts that the review ends with.
+- Proved: a tick is marked right, mistaken or unseen just as her sketches say, and a mistaken one comes with its rival. The ticks that are blamed are exactly those that are false where she woke, and none of them is right. Her district has faded just when there's such a tick, or a cross on it.
+- Proved: the deciding clue is the first that leaves one district. Finding its mile, and stopping the replay there, are only tested.
+- Tested: picking a page, the ticks on the sketches, the outlines, the note on a district that she hasn't entered, and the review's wording. So are ticking by keyboard and by touch, and that the judgment shows at 1280 by 800.
 
 **Customs spread from their birthplaces, slowed by mountains and rivers.** Crossing a border takes 10 years in open country, 30 at a river and 60 over mountains, and a district keeps whichever rival arrives first. This is only tested, against a slow model and in the finished records.
 
 **A guess is final.** The right district earns 100 points, less 5 for each mile after the fifth, and one that borders it earns 25.
 - Proved: a day earns just those points, has at most 12 miles, and ends only with a guess. Neither a move nor a new morning changes a finished day. Nor do they change another country's tour, except that only the latest 50 tours are kept.
 - Proved: a move or a new morning is carried out just as it was asked for, unless it comes from a tab that has fallen behind, and then it changes nothing. The one exception is a pin or a guess on the same morning, which counts, since it names its district.
-- Proved: during a day, her pin moves only where she puts it, and a tick or a cross goes only when she undoes it, ticks a rival or rubs them all out.
+- Proved: during a day, her pin moves only where she puts it, and a tick or a cross goes only when she undoes it, ticks a rival on the same page or rubs them all out. A press ticks or unticks just what was pressed, and leaves it no rival.
 - Checked by the compiler: the page saves only for a move or a new morning.
 - Tested: the totals, and that a tour survives a reload and a second tab. A tab that has fallen behind catches up at its next move. It can't guess twice, guess any district but the one on its button, or skip a review.
 
@@ -72,7 +79,7 @@ The page is all in site/src.
 
 | Where | What |
 |-|-|
-| rules/ | The records, scenes, clues, starts and scoring. These have no vars or views, and hold all the proofs. roads.stet is only for the claims, and says again where the roads run. |
+| rules/ | The records, scenes, clues, starts, ticks and scoring. These have no vars or views, and hold all the proofs. roads.stet is only for the claims, and says again where the roads run. |
 | invention/ | Makes a country from its number. Links and saved tours hold only that number, so a change here, or to the choice of starts, changes what they mean. |
 | scenery/ | The pictures of the road. |
 | atlas/, review/ | The map, and what follows a guess. |
@@ -80,4 +87,4 @@ The page is all in site/src.
 
 test/pictures.mjs is the test of pixels, and says how to approve a new drawing. slow/every_country.stet takes minutes, so run it by hand after a change to invention/ or the scenes.
 
-It uses Stet's look, icons, tabs, dialog, toasts, shortcuts, zoomable and data_table. It leaves tooltips, since the only hover text is on the map's shapes, where SVG's own `<title>` serves.
+It uses Stet's look, icons, tabs, dialog, toasts, shortcuts, zoomable and data_table. It leaves tooltips, since the only hover text is on the map's shapes, where SVG's own `<title>` serves. The atlas picks a page with the look's segmented buttons, since its tabs are for the plates.
