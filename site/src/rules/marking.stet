@@ -39,8 +39,10 @@ pub fn false_ticks(day: Day, country: Country, home: Cell) -> List<Clue> {
 
 pub proof fn right_ticks_never_fade_home(day: Day, country: Country, home: Cell) {
   spec notebook = noted(walk(country, home, day.moves))
+
   require country.cells().has(home) and not day.crossed_out.has(home)
   require every tick in day.ticks() { mark(tick, notebook) == :right }
+
   claim day.districts_left(country).has(home)
 
   prove every clue in notebook { could_see(country, home, clue.offset, clue.sight) }
