@@ -2,7 +2,7 @@
 
 A traveler wakes at a crossroads in an invented country, with an atlas and no idea where she is.
 
-1. **Walk** with the buttons on the road, or the keys N, E, S and W. She sketches each roof, crop, fence, village name and border that comes into view, and can go 12 miles before dark.
+1. **Walk** with the buttons on the road, or the keys N, E, S and W. She sketches each roof, crop, fence, village name and border that comes into view, and can go 12 miles before dark. With "Hurry" on, a press takes her to the next crossroads or border.
 2. **Match** her sketches to the four plates of the atlas. Her notebook has a page for each district, such as "1 district south", and each page has its own ticks. Tick its customs in the legend and its borders in the notebook, and the districts that don't fit fade.
 3. **Pin** the district where she woke. The review then shows how each clue narrowed the map, and marks her ticks.
 
@@ -15,6 +15,13 @@ It's a web page of HTML and SVG, written in Stet. Stet's pages are experimental,
     stet test --scripts    # without --scripts, it leaves out the test of pixels
     stet release           # writes the site to site/dist
 
+## Hurrying
+
+- With Hurry on, a walk button or its key takes her to the next crossroads or border, and the shore is a border. That's two miles from either, and one from anywhere else. It takes as long on the screen as one mile.
+- Each mile takes its hour, counts toward her points and is drawn in her route. Where she can't walk, she can't hurry.
+- **A mile that she hurries past never comes into view, so it gives no sketch and no clue,** even after a reload. She sketches it if she stops there later.
+- The switch, or the key H, turns Hurry on and off. It's off at each new morning, new country and reload. In the review it's off, and can't be used.
+
 ## Ticks and the review
 
 - A page has one tick for each plate, whether or not she sketched that there, and one for each border that she sketched. A rival replaces a tick on that page alone. Ticks cost no points, and "Rub them out" clears every page.
@@ -24,7 +31,7 @@ It's a web page of HTML and SVG, written in Stet. Stet's pages are experimental,
 - With a pin placed and another page picked, the map outlines the district that the page would be, if it's land. In the review, it outlines the one that a clue from another page is really about.
 - The review marks each tick right (that page has that sketch), mistaken (it has a rival) or unseen (it has neither). If her marks ruled out the district where she woke, it names every tick or cross that did, which may be an unseen tick.
 - It says after which mile her clues first left one district, if they did, and the replay stops at that clue.
-- A tick or a picked clue stops "Watch them spread".
+- A tick, a cross or a picked clue stops "Watch them spread".
 - Ticks that were saved before there were pages belong to "Where she woke". A tab that's still open from then can read the new saves, but drops the new ticks if it saves.
 
 ## Limits
