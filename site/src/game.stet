@@ -7,7 +7,6 @@ import ./invention/country { invent }
 import ./rules/clues { Clue, shows }
 import ./rules/day { Act }
 import ./rules/grid { Bearing }
-import ./rules/scenes { walk }
 import ./rules/starts { choose_starts }
 import ./rules/tour { CountryNumber, Journal, largest_number, read_journal }
 
@@ -27,7 +26,7 @@ pub live tour = @journal.value.resume(@number, @country, @starts)
 pub live morning = @tour.past.size
 pub live day = @tour.today
 pub live start = @starts[@morning]
-pub live scenes = walk(@country, @start.home, @day.moves)
+pub live scenes = @day.scenes(@country, @start.home)
 pub live pages = Set.of(@scenes.map(scene => scene.spot.offset)).keys()
 pub live open_ways = Bearing.all.filter(bearing => @day.can_step(bearing, @country, @start.home))
 

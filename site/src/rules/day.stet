@@ -4,8 +4,8 @@ import ./clues { Clue, candidates }
 import ./customs { Custom }
 import ./grid { Bearing, Cell, Offset }
 import ./records { Country }
-import ./roads { keeps_to_roads }
-import ./scenes { could_see, walk }
+import ./roads { is_crossroads_or_border, keeps_to_roads, position_after }
+import ./scenes { Scene, could_see, walk }
 import ./starts { short_walk }
 
 pub const daylight = 12  // A mile takes an hour, since she stops to sketch.
@@ -14,7 +14,14 @@ pub const points_per_extra_mile = 5
 pub const next_door_points = 25
 
 // All that a player can do in a day.
-pub type Act = step(Bearing) | tick(Clue) | cross_out(Cell) | rub_out | pin(Cell) | declare(Cell)
+pub type Act =
+  | step(Bearing)
+  | hurry(Bearing)
+  | tick(Clue)
+  | cross_out(Cell)
+  | rub_out
+  | pin(Cell)
+  | declare(Cell)
 
 // Her ticks and crosses are pencil marks, and may well be wrong.
 //
@@ -23,6 +30,7 @@ pub type Act = step(Bearing) | tick(Clue) | cross_out(Cell) | rub_out | pin(Cell
 // that way.
 pub type Day {
   pub readonly moves: List<Bearing> = [],
+  pub readonly hurried_past: List<Int> = [],  // The miles whose scenes never came into view.
   ticked: List<Custom> = [],
   page_ticks: List<Clue> = [],
   pub readonly crossed_out: List<Cell> = [],
@@ -51,12 +59,28 @@ fn after_pressing(pressed: Clue, ticks: [Clue]) -> List<Clue> {
   if ticks.has(pressed) { others } else { others + [pressed] }
 }
 
+// The scene at each mile, from the one that she wakes to. One that she hurried past has no sights.
+pub fn Day.scenes(self, country: Country, home: Cell) -> List<Scene> {
+  var scenes = walk(country, home, @moves)
+  for mile, edit scene in scenes {
+    if @hurried_past.has(mile) { scene.sights = [] }
+  }
+
+  scenes
+}
+
+// Crossroads and borders are two miles apart, so every odd mile is on a lane between them.
+fn is_on_a_lane(mile: Int) -> Bool { mile % 2 == 1 }
+
 // A saved day can say anything. One that was really played keeps to the roads, and pins no water.
+// She only hurries past a lane, and never the one that she's standing on.
 pub fn Day.is_possible(self, country: Country, home: Cell) -> Bool {
   claim result
     == ((@moves.is_empty() or keeps_to_roads(@moves, country, home))
+      and (every mile in @hurried_past { 0 < mile < @moves.size and mile % 2 == 1 })
       and if @pin is some(pin) { country.cells().has(pin) })
 
+  if not @hurried_past.all(mile => is_on_a_lane(mile) and mile < @moves.size) { return false }
   if @pin is some(pin) and not country.cells().has(pin) { return false }
   @moves.is_empty() or walk(country, home, @moves).size > @moves.size
 }
@@ -77,11 +101,17 @@ pub fn Day.apply(edit self, act: Act, country: Country, home: Cell) {
   // Nor can a mile be taken back.
   claim @moves.starts_with(old @moves)
 
-  // A mile is added just when she steps along a road by daylight.
-  claim if act is :step(bearing) and old @can_step(bearing, country, home) {
-    @moves == old @moves + [bearing]
+  // A mile is added just when she sets off along a road by daylight. If she hurries from a
+  // crossroads or a border there are two, and only then does one go by unseen.
+  claim if act is :step(bearing) | :hurry(bearing) and old @can_step(bearing, country, home) {
+    if act is :hurry(_) and is_crossroads_or_border(position_after(old @moves)) {
+      @moves == old @moves + [bearing, bearing]
+        and @hurried_past == old @hurried_past + [@moves.size - 1]
+    } else {
+      @moves == old @moves + [bearing] and @hurried_past == old @hurried_past
+    }
   } else {
-    @moves == old @moves
+    @moves == old @moves and @hurried_past == old @hurried_past
   }
 
   // The day ends just when she names a district, and that district is her guess.
@@ -121,12 +151,24 @@ pub fn Day.apply(edit self, act: Act, country: Country, home: Cell) {
   if @is_over { return }
   match act {
     :step(bearing) => if @can_step(bearing, country, home) { @moves.push(bearing) }
+    :hurry(bearing) => if @can_step(bearing, country, home) { @hurry(bearing) }
     :tick(clue) => (@ticked, @page_ticks) = ([], after_pressing(clue, @ticks()))
     :cross_out(cell) if @crossed_out.has(cell) => @crossed_out.retain(other => other != cell)
     :cross_out(cell) => @crossed_out.push(cell)
     :rub_out => (@ticked, @page_ticks, @crossed_out) = ([], [], [])
     :pin(cell) => if country.cells().has(cell) { @pin = cell }
     :declare(cell) => if country.cells().has(cell) { (@pin, @is_over) = (cell, true) }
+  }
+}
+
+// A lane always runs on to a crossroads or a border, and dusk never falls on one.
+fn Day.hurry(edit self, bearing: Bearing) {
+  require @moves.size < daylight
+
+  @moves.push(bearing)
+  if is_on_a_lane(@moves.size) {
+    @hurried_past.push(@moves.size)
+    @moves.push(bearing)
   }
 }
 

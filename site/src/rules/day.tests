@@ -1,5 +1,7 @@
+import ./clues { noted }
 import ./records { Border }
 import ./samples { arn, bel, cor, dun, tiny_country }
+import ./scenes { Sight }
 
 fn day_in_arn(acts: [Act]) -> Day {
   var day = Day()
@@ -25,6 +27,59 @@ fn tick_border(side: Bearing, border: Border) -> Act {
 test "a step off the road costs nothing, and nightfall ends the walk" {
   expect day_in_arn([:step(:east), :step(:north), :step(:east)]).moves == [:east, :east]
   expect day_in_arn(pacing(20)).moves.size == 12
+}
+
+test "she hurries two miles from a crossroads or a border, and one from a lane" {
+  expect day_in_arn([:hurry(:east)]).moves == [:east, :east]
+  expect day_in_arn([:hurry(:east), :hurry(:east)]).moves == [:east, :east, :east, :east]
+  expect day_in_arn([:step(:east), :hurry(:east)]).moves == [:east, :east]
+  expect day_in_arn([:step(:east), :hurry(:west)]).moves == [:east, :west]
+}
+
+test "she can't hurry off the road, into the water, after dark or after the guess" {
+  expect day_in_arn([:step(:east), :hurry(:north)]).moves == [:east]
+  expect day_in_arn([:hurry(:west), :hurry(:west)]).moves == [:west, :west]
+  expect day_in_arn(pacing(each(10, 11, 12)) + [:hurry(:east)]).moves.size == 12
+  expect day_in_arn([:declare(arn), :hurry(:east)]).moves.is_empty()
+}
+
+fn sketches_in_arn(acts: [Act]) -> List<Sight> {
+  noted(day_in_arn(acts).scenes(tiny_country(), arn)).map(clue => clue.sight)
+}
+
+test "she doesn't sketch a field that she hurries past, until she stops there" {
+  (roof, river) = (Sight.custom(:roof(:steep)), Sight.border(:east, :river))
+  wheat = Sight.custom(:crop(:wheat))
+  expect sketches_in_arn([:hurry(:east), :hurry(:west)]) == [roof, river]
+  expect sketches_in_arn([:hurry(:east), :step(:west)]) == [roof, river, wheat]
+  expect sketches_in_arn([:step(:east), :step(:east), :hurry(:west)]) == [roof, wheat, river]
+}
+
+test "hurrying is walking until she's off the lane, and seeing only where she stops" (
+  presses: List<(Bearing, Bool)>,
+) {
+  country = tiny_country()
+  var day = Day(), slow = Day(), stops = walk(country, arn, [])
+  for (bearing, is_hurrying) in presses {
+    day.apply(if is_hurrying { :hurry(bearing) } else { :step(bearing) }, country, arn)
+    while slow.can_step(bearing, country, arn) {
+      slow.apply(:step(bearing), country, arn)
+      here = walk(country, arn, slow.moves)[slow.moves.size]
+      if is_hurrying and here.spot.stretch is :lane(_) { continue }
+      stops.push(here)
+      break
+    }
+
+    expect day.moves == slow.moves and day.is_possible(country, arn)
+    expect day.scenes(country, arn).filter(scene => not scene.sights.is_empty()) == stops
+  }
+}
+
+test "a saved day can only have hurried past a lane that's behind her" {
+  for mile in [Int.min_value(), -1, 0, 1, 2, 3, 5, Int.max_value()] {
+    day = Day { moves: [:east, :east, :east], hurried_past: [mile] }
+    expect day.is_possible(tiny_country(), arn) == (mile == 1)
+  }
 }
 
 test "a guess needs a pin on land" {

@@ -35,6 +35,9 @@ pub spec fn is_on_a_road(at: Position, country: Country, home: Cell) -> Bool {
   }
 }
 
+// This is for a point on a road. The shore is a border too.
+pub spec fn is_crossroads_or_border(at: Position) -> Bool { at.east % 2 == 0 and at.south % 2 == 0 }
+
 pub spec fn position_after(moves: [Bearing]) -> Position {
   if moves.is_empty() { return Position { east: 0, south: 0 } }
   a_mile_on(position_after(moves[..moves.size - 1]), moves[moves.size - 1])
