@@ -210,6 +210,7 @@ fn pinned_tour(number: Str, finished: Size, is_over: Bool) -> Text {
 // Uses each control on the screen whose effect isn't saved.
 fn meddle(tab: BrowserTab) {
   if tab.count(css(".clue")) > 0 { tab.click(css(".clue")) } else { tab.click("Cross out") }
+  if tab.is_enabled("Hurry") { tab.click("Hurry") }
   for label in ["Names", "Zoom in", "Watch them spread"] { tab.click(label) }
   if tab.is_visible("See the tour") { tab.click("See the tour") }
 }

@@ -33,6 +33,18 @@ pub live open_ways = Bearing.all.filter(bearing => @day.can_step(bearing, @count
 // This changes with each new morning, review or country, so a var for one screen can restart on it.
 pub live stage = (@number, @morning, @day.is_over)
 
+pub var is_hurrying = false
+
+task stop_hurrying {
+  restart on @stage
+
+  @is_hurrying = false
+}
+
+pub fn toggle_hurry() {
+  if not @day.is_over { @is_hurrying = not @is_hurrying }
+}
+
 // So that the address can always be shared or bookmarked.
 task name_the_country { router.replace("?country={@number}") }
 
@@ -59,11 +71,11 @@ pub fn next_morning() {
   @journal.change(it => it.sleep(shown, visited, records, homes))
 }
 
-// One mile has to end before the next begins, so that no scene goes by unseen.
+// One move has to end before the next begins, so that each scene where she stops is seen.
 pub action step(bearing: Bearing) {
   skip if running
 
   if not @open_ways.has(bearing) { return }
-  play(:step(bearing))
+  play(if @is_hurrying { :hurry(bearing) } else { :step(bearing) })
   await sleep(step_time)
 }

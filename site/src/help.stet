@@ -8,13 +8,14 @@ import ./rules/day { daylight, full_marks, next_door_points, points_per_extra_mi
 import ./rules/grid { Bearing }
 import ./rules/starts { short_walk }
 
-type Shortcut = walk(Bearing) | plate(Topic)
+type Shortcut = walk(Bearing) | hurry | plate(Topic)
 
 const commands: List<Command<Shortcut>> = [
   Command { id: :walk(:north), label: "Walk north", keys: "n" },
   Command { id: :walk(:east), label: "Walk east", keys: "e" },
   Command { id: :walk(:south), label: "Walk south", keys: "s" },
   Command { id: :walk(:west), label: "Walk west", keys: "w" },
+  Command { id: :hurry, label: "Turn Hurry on or off", keys: "h" },
   Command { id: :plate(:roofs), label: "Turn to roofs", keys: "1" },
   Command { id: :plate(:crops), label: "Turn to crops", keys: "2" },
   Command { id: :plate(:fences), label: "Turn to fences", keys: "3" },
@@ -26,6 +27,7 @@ var listener = shortcuts.Listener()
 pub fn handle_key(key: KeyEvent) {
   match @listener.press(key, commands) {
     some(:walk(bearing)) => game.step(bearing)
+    some(:hurry) => if not key.repeat { game.toggle_hurry() }
     some(:plate(topic)) => atlas.pick_plate(topic)
     none => {}
   }
@@ -49,6 +51,12 @@ pub view Help(on.close) {
       "It's two miles from a crossroads to a border, where she finds a river, mountains, the shore"
       " or open country. What she sees beyond it goes on another page of her notebook, such as"
       " “1 district south”."
+    </p>
+    <p>
+      <b>"Hurry. "</b>
+      "With this switch on, one press takes her to the next crossroads or border. Each mile still"
+      " takes an hour and counts toward her points, but she doesn't see or sketch one that she"
+      " hurries past."
     </p>
     <p>
       <b>"Ticks. "</b>

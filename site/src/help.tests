@@ -29,3 +29,11 @@ test "the help explains pages, borders and the marking" {
     expect tab.has_text(css(".help"), words)
   }
 }
+
+test "the help explains hurrying, and lists its key" {
+  tab = open_tab("/?country=7")
+  tab.click("How to play")
+  for words in ["next crossroads or border", "doesn't see or sketch", "Turn Hurry on or off"] {
+    expect tab.has_text(css(".help"), words)
+  }
+}

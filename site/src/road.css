@@ -24,7 +24,7 @@
 @keyframes loom { 85% { opacity: 1 } to { scale: 1.7; opacity: 0 } }
 @keyframes recede { from { scale: 1.7 } }
 
-.walk {
+.walk, .hurry {
   position: absolute; gap: 0.25em; min-height: 2rem; padding: 0 0.75em;
   border: 1px solid #3a2e2655; border-radius: 1rem; background: var(--paper); color: var(--ink);
   box-shadow: 0 2px 6px #0004; text-transform: capitalize;
@@ -36,6 +36,8 @@
 .to-south { left: 50%; bottom: -0.35rem; translate: -50% }
 .to-east { right: 1%; bottom: 6%; flex-direction: row-reverse }
 .to-west { left: 1%; bottom: 6% }
+.hurry { left: 1%; top: 2%; display: flex; align-items: center; gap: 0.4em }
+.hurry:has(:disabled) { opacity: 0.6 }
 
 footer { display: flex; align-items: center; justify-content: space-between; gap: 1rem; min-height: 2.9rem; padding: 0.4rem 0.4rem 0 }
 footer p { margin: 0; line-height: 1.2 }
@@ -50,10 +52,11 @@ footer p { margin: 0; line-height: 1.2 }
 @media (max-width: 36rem) {
   .frame { display: grid; grid-template-columns: repeat(4, minmax(0, 1fr)); gap: 0.4rem }
   .picture { grid-column: 1 / -1; order: -2 }
-  .walk { position: static; min-height: 2.6rem; padding: 0; translate: none; box-shadow: none }
+  .walk, .hurry { position: static; min-height: 2.6rem; padding: 0; translate: none; box-shadow: none }
   .walk:disabled { visibility: visible; opacity: 0.3 }
   .to-west { order: -1 }
   .to-east { order: 1 }
+  .hurry { grid-column: 2 / 4; order: 2; justify-content: center }
 }
 
 @media (prefers-reduced-motion: reduce) {

@@ -16,6 +16,7 @@ pub view Road(mile: Size) {
       for bearing in Bearing.all {
         <WalkButton bearing={bearing}/>
       }
+      <HurrySwitch/>
     </div>
     <footer>
       <p class="narration" role="status">
@@ -32,6 +33,7 @@ pub view Road(mile: Size) {
 view Picture(mile: Size) {
   live heading = game.day.moves.get(mile - 1) else Bearing.south
   live light = light_after(mile)
+  live set_off_at = if game.day.hurried_past.has(mile - 1) { mile - 2 } else { mile - 1 }
 
   <div
     class="picture heading-{@heading.name}"
@@ -42,7 +44,7 @@ view Picture(mile: Size) {
   >
     <div class="layer"><Sky miles={mile}/></div>
     for i, scene in game.scenes key i {
-      if i == mile or (i == mile - 1 and game.step.running) {
+      if i == mile or (i == @set_off_at and game.step.running) {
         <div class="layer scene" class.here={i == mile} class.behind={i < mile}>
           <Landscape scene={scene} seed={game.scenery_seed(game.morning)}/>
         </div>
@@ -64,6 +66,19 @@ view WalkButton(bearing: Bearing) {
     <span style.rotate="{Int(bearing) * 90}deg"><Icon name={icons.arrow_up}/></span>
     {bearing.name}
   </button>
+}
+
+view HurrySwitch() {
+  <label class="hurry">
+    <input
+      type="checkbox"
+      role="switch"
+      checked={game.is_hurrying}
+      disabled={game.day.is_over}
+      on.change={game.toggle_hurry()}
+    />
+    "Hurry"
+  </label>
 }
 
 view Daylight(left: Int) {

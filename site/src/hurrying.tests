@@ -1,0 +1,153 @@
+// In country 4242, the mornings begin in Alwen, Lunen, Garis, Quenia and Calmar.
+import sim { always }
+import test_tabs { BrowserTab, css, open_blank_tab, open_tab, role, wait }
+import ./looking { drawn_sights, guess, stroll, wake }
+
+with test_tabs
+
+fn press(tab: BrowserTab, key: Str) {
+  tab.press(key)
+  wait(1300ms)
+}
+
+fn narration(tab: BrowserTab) -> Text { tab.texts(css(".narration"))[0] }
+fn route(tab: BrowserTab) -> Text? { tab.attribute(css(".notebook .route"), "d") }
+
+// How many districts each card of the review leaves.
+fn left_by_cards(tab: BrowserTab) -> List<Int> {
+  tab.texts(css(".clue .count")).filter_map(count => count.cut_text(" → ").1?.to_int())
+}
+
+test "she hurries back from a border in the time of one mile, and the farm isn't shown" {
+  tab = wake(4242, 3)
+  crossroads = drawn_sights(tab, ".here")
+  stroll(tab, [:east, :east])
+  border = drawn_sights(tab, ".here")
+  tab.click("Hurry")
+  always(
+    () => tab.count(css(".picture .house")) == 0,
+    () => {
+      tab.click("Walk west")
+      wait(1150ms)
+      expect drawn_sights(tab, ".behind") == border and drawn_sights(tab, ".here") == crossroads
+      wait(100ms)
+    },
+  )
+
+  expect tab.count(css(".scene")) == 1 and tab.count(css(".picture.walking")) == 0
+  expect narration(tab).starts_with("11 a.m.") and tab.is_visible("8 miles before dark")
+  expect route(tab) == "M0.0 0.0L1.0 0.0L2.0 0.0L1.0 0.0L0.0 0.0"
+
+  guess(tab, "Garis")
+  expect tab.texts(css(".verdict")) == ["Yes! She woke in Garis. 100 points"]
+  expect left_by_cards(tab) == [20, 8, 3, 1]
+}
+
+test "H and then N take her from the crossroads to the bridge" {
+  tab = wake(4242, 3)
+  stroll(tab, [:east, :west])
+  tab.press("h")
+  press(tab, "n")
+  expect narration(tab) == "11 a.m. A bridge. The river is the border here."
+  expect tab.texts(css(".note")) == ["A fence", "A roof", "A crop", "A river to the north"]
+
+  guess(tab, "Garis")
+  expect tab.texts(css(".verdict")) == ["Yes! She woke in Garis. 100 points"]
+  expect left_by_cards(tab) == [20, 8, 3, 2]
+}
+
+test "from a lane she hurries just one mile, and each mile counts toward her points" {
+  tab = wake(4242, 5)
+  stroll(tab, [:south, :south, :south])
+  tab.click("Hurry")
+  stroll(tab, [:north])
+  expect narration(tab) == "11 a.m. Only a line of stones marks this border."
+  stroll(tab, [:north])
+  expect narration(tab).starts_with("1 p.m.") and tab.count(css(".walk:enabled")) == 4
+  expect tab.is_visible("6 miles before dark")
+
+  guess(tab, "Calmar")
+  expect tab.texts(css(".verdict")) == ["Yes! She woke in Calmar. 95 points"]
+  expect left_by_cards(tab) == [20, 15, 7, 6, 6, 1]
+}
+
+test "she can't hurry into the sea, and a reload keeps her place but turns Hurry off" {
+  tab = wake(4242, 4)
+  stroll(tab, [:west, :west])
+  tab.click("Hurry")
+  press(tab, "w")
+  expect narration(tab) == "9 a.m. The road ends at the shore."
+  press(tab, "e")
+  expect narration(tab) == "11 a.m. Fields. What do they grow here?"
+
+  tab.reload()
+  expect narration(tab) == "11 a.m. Fields. What do they grow here?" and not tab.is_checked("Hurry")
+  stroll(tab, [:east])
+  expect narration(tab) == "Noon A cottage. She studies its roof."
+}
+
+test "she can't hurry after dark, and the next morning begins with Hurry off" {
+  tab = wake(4242, 3)
+  stroll(tab, [:east, :east])
+  tab.click("Hurry")
+  stroll(tab, [:west, :east, :west, :east, :west])
+  at_dusk = tab.screen()
+  expect narration(tab) == "7 p.m. Sheep are the same everywhere. Fences aren't."
+  expect tab.is_visible("Too dark to walk on")
+  press(tab, "e")
+  expect tab.screen() == at_dusk
+
+  guess(tab, "Garis")
+  expect tab.texts(css(".verdict")) == ["Yes! She woke in Garis. 65 points"]
+  tab.click("Next morning")
+  expect not tab.is_checked("Hurry")
+  stroll(tab, [:east])
+  expect tab.is_visible("11 miles before dark")
+}
+
+test "the key and the switch both turn Hurry on and off, but not in the review" {
+  tab = wake(4242, 3)
+  switch = role(:switch, "Hurry")
+  tab.click(switch)
+  expect tab.is_checked(switch)
+  tab.press_in(switch, "h")
+  expect not tab.is_checked(switch)
+  stroll(tab, [:east])
+  expect tab.is_visible("11 miles before dark")
+
+  // A key that's held down counts once.
+  tab.key_down("h")
+  tab.key_repeat("h")
+  tab.key_up("h")
+  expect tab.is_checked(switch)
+
+  guess(tab, "Garis")
+  expect tab.is_disabled(switch) and not tab.is_checked(switch)
+  tab.press("h")
+  expect not tab.is_checked(switch)
+}
+
+test "Hurry is off in a new country, and on coming back to the old one" {
+  tab = wake(4242, 1)
+  tab.press("h")
+  tab.click("New country")
+  expect not tab.is_checked("Hurry")
+  tab.press("h")
+  expect tab.is_checked("Hurry")
+  tab.back()
+  expect not tab.is_checked("Hurry")
+}
+
+test "on a phone, a tap turns Hurry on and off, and the switch covers nothing" {
+  tab = open_blank_tab()
+  tab.add_touch_screen()
+  tab.resize(320, 640)
+  tab.visit("/?country=4242")
+  switch = tab.bounding_box(css(".hurry"))
+  expect not tab.bounding_boxes(css(".picture, .walk, .narration")).any(it => it.overlaps(switch))
+  for is_on in [true, false] {
+    wait(1s)
+    tab.tap(css(".hurry"))
+    expect tab.is_checked("Hurry") == is_on
+  }
+}
