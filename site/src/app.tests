@@ -94,6 +94,8 @@ test "a saved day that couldn't have been played starts over, and other tours ar
     each(
       `"past":[{},{},{},{},{},{},{}]`,
       `"today":{"moves":["east","north","east"]}`,
+      `"today":{"hurried_past":[0]}`,
+      `"today":{"moves":["east"],"hurried_past":[1]}`,
       `"today":{"pin":{"column":-1,"row":0},"is_over":true}`,
     )
   )
@@ -168,6 +170,14 @@ test "a tab that has fallen some miles behind doesn't walk on from a place that 
   // Now it has caught up.
   stroll(tab, [:north])
   expect tab.texts(css(".daylight")) == ["7 miles before dark"]
+}
+
+test "a tab that has fallen a mile behind doesn't hurry at all" {
+  tab = open_tab("/?country=7")
+  tab.click("Hurry")
+  save_unheard(tab, `"today":{"moves":["east"]}`)
+  stroll(tab, [:east])
+  expect tab.texts(css(".daylight")) == ["11 miles before dark"]
 }
 
 test "a tab that missed a tick doesn't rub it out by ticking the same custom" {

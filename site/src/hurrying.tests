@@ -1,7 +1,7 @@
 // In country 4242, the mornings begin in Alwen, Lunen, Garis, Quenia and Calmar.
 import sim { always }
 import test_tabs { BrowserTab, css, open_blank_tab, open_tab, role, wait }
-import ./looking { drawn_sights, guess, stroll, wake }
+import ./looking { drawn_sights, guess, stroll, tick, wake }
 
 with test_tabs
 
@@ -103,6 +103,29 @@ test "she can't hurry after dark, and the next morning begins with Hurry off" {
   expect not tab.is_checked("Hurry")
   stroll(tab, [:east])
   expect tab.is_visible("11 miles before dark")
+}
+
+test "a village that she hurries past is no clue, even after a reload or in another tab" {
+  (tab, other) = (wake(4242, 3), open_tab("/?country=4242"))
+  tab.click("Hurry")
+  stroll(tab, [:west])
+  expect not other.is_checked("Hurry")
+  sketches: List<Text> = ["A fence", "Open country to the west"]
+  expect tab.texts(css(".note")) == sketches and other.texts(css(".note")) == sketches
+  tab.reload()
+  expect tab.texts(css(".note")) == sketches
+
+  tick(tab, "Where she woke", "Names", "Names in -wick")
+  guess(tab, "Garis")
+  expect tab.texts(css(".clue .what")) == ["1. Slanted poles", "2. Open country to the west"]
+  expect tab.has_text(css(".ticks"), "Names in -wick, unseen")
+}
+
+test "a second press is ignored until she has arrived" {
+  tab = wake(4242, 3)
+  for key in ["h", "e", "e", "h", "e"] { tab.press(key) }
+  wait(2s)
+  expect route(tab) == "M0.0 0.0L1.0 0.0L2.0 0.0"
 }
 
 test "the key and the switch both turn Hurry on and off, but not in the review" {

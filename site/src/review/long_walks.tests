@@ -1,4 +1,4 @@
-// Plays long walks, noting what's pictured at each mile, and works out the review from those notes
+// Plays long walks, noting what's pictured at each stop, and works out the review from those notes
 // and the records alone. It uses none of the game's own scenes, clues or wording.
 import test_tabs { BrowserTab, css }
 import ../invention/country { invent }
@@ -60,22 +60,33 @@ table heading(east: Int, south: Int) -> Str {
   _  | _  => "None of these walks goes there"
 }
 
-fn bearings(route: Str) -> List<Bearing> {
-  route.bytes.filter_map(letter => Bearing.all.first_where(it => it.name[0] == letter))
+data Press { bearing: Bearing, is_hurried: Bool }
+
+// Each letter is one press, and a capital is pressed with Hurry on.
+fn presses(route: Str) -> List<Press> {
+  route.bytes.filter_map(letter => {
+    bearing = try Bearing.all.first_where(it => it.name[0] == letter or it.name[0] == letter + 32)
+    Press { bearing, is_hurried: letter is 'A'..='Z' }
+  })
 }
 
 fn take_notes(
   tab: BrowserTab,
   home: District,
   districts: [District],
-  moves: [Bearing],
+  route: [Press],
 ) -> List<Note> {
-  var notes = List<Note>(), miles_east = 0, miles_south = 0
-  for mile in 0..=moves.size {
-    if mile > 0 {
-      stroll(tab, [moves[mile - 1]])
-      miles_east += moves[mile - 1].across
-      miles_south += moves[mile - 1].down
+  var notes = List<Note>(), mile = 0, miles_east = 0, miles_south = 0
+  for pressed in 0..=route.size {
+    if route.get(pressed - 1) is some(press) {
+      if tab.is_checked("Hurry") != press.is_hurried { tab.click("Hurry") }
+      stroll(tab, [press.bearing])
+
+      is_between = miles_east % 2 != 0 or miles_south % 2 != 0
+      miles = if press.is_hurried and not is_between { 2 } else { 1 }
+      mile += miles
+      miles_east += miles * press.bearing.across
+      miles_south += miles * press.bearing.down
     }
 
     // A border is two miles from two crossroads, and counts for the one that's nearer home.
@@ -168,7 +179,7 @@ fn walk_and_review(number: Int, morning: Size, woke_in: Str, route: Str) -> Brow
   districts = invent(number).districts
   home = districts.first_where(it => it.name == woke_in) else panic("there's no such district")
   tab = wake(number, morning)
-  notes = take_notes(tab, home, districts, bearings(route))
+  notes = take_notes(tab, home, districts, presses(route))
   tick_every_sketch(tab, notes)
   left_by_ticks = bright_districts(tab)
 
@@ -214,4 +225,17 @@ test "out to one neighbor, back through home and on to another" {
   set_time_limit(120s)
   tab = walk_and_review(12, 2, "Elay", "nnn sss eeee n")
   expect tab.texts(css(".clue small")).last() == "1 district east"
+}
+
+test "in a hurry all the way, so that she sees no lane" {
+  set_time_limit(120s)
+  tab = walk_and_review(999_999, 5, "Joris", "SS WW NN")
+  expect tab.count(css(".clue .village-sign")) == 0
+}
+
+test "past a village unseen, back to it at a walk, and on in a hurry" {
+  set_time_limit(120s)
+  tab = walk_and_review(4242, 3, "Garis", "W e E EE s S")
+  expect tab.texts(css(".clue .what"))[..4]
+    == ["1. Slanted poles", "2. Open country to the west", "3. Upswept eaves", "4. Names in -wick"]
 }
