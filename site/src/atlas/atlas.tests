@@ -161,6 +161,15 @@ test "a tick stops the spread, so that the map fades at once" {
   expect tab.is_visible("Year 0")
 }
 
+test "a cross stops the spread too" {
+  tab = wake(4242, 1)
+  for label in ["Cross out", "Watch them spread"] { tab.click(label) }
+  expect tab.is_visible("Year 0")
+  tab.click("Zelen")
+  expect tab.is_visible("Watch them spread") and tab.count(css(".unreached")) == 0
+  expect bright_districts(tab).size == 43 and tab.is_visible("Your marks leave 43 of 44 districts.")
+}
+
 test "a picked clue stops the spread, even if it's the one that was showing" {
   tab = wake(4242, 1)
   stroll(tab, [:south, :south])

@@ -26,10 +26,10 @@ pub fn is_unreached(topic: Topic, cell: Cell) -> Bool {
 }
 
 pub view ChronicleButton(topic: Topic, on.start) {
-  live ticks = game.day.ticks()
+  live marks = (game.day.ticks(), game.day.crossed_out)
 
   task stop_when_the_map_changes {
-    restart on topic, game.stage, @ticks
+    restart on topic, game.stage, @marks
 
     play.stop()
   }
