@@ -31,4 +31,16 @@ rect.abroad { fill: none }
 .now { fill: var(--red-ink) }
 
 @keyframes jot { from { opacity: 0; scale: 1.25; rotate: -6deg } }
-@media (max-width: 30rem) { figure { width: 4.5rem } .note { width: 5.2rem } }
+
+/* On a phone her route goes beside the heading, and the sketches take the whole width under it. */
+@media (max-width: 30rem) {
+  .notebook { align-items: center; row-gap: 0 }
+  .notebook > div { display: contents }
+  figure { grid-area: 1 / 2; display: flex; flex-direction: row-reverse; align-items: center; width: auto }
+  figure svg { width: 4.5rem }
+  .pages { grid-column: 1 / -1; margin: 0 }
+  .page { width: 100% }
+  ul { display: grid; grid-template-columns: repeat(auto-fill, minmax(5rem, 1fr)) }
+  .note { width: 100% }
+  .unentered { max-width: none }
+}

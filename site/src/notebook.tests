@@ -1,5 +1,5 @@
-import test_tabs { css, open_tab }
-import ./looking { drawn_customs, stroll }
+import test_tabs { css, open_tab, wait }
+import ./looking { drawn_customs, stroll, wake }
 
 with test_tabs
 
@@ -31,4 +31,21 @@ test "a sketch opens the atlas at its plate" {
   tab.click("Roofs")
   tab.click("Look up Slanted poles")
   expect tab.texts(css("[role=tab][aria-selected=true]")) == ["Fences"]
+}
+
+test "on a phone, at least three sketches share a row, and her route leaves them the whole width" {
+  set_time_limit(120s)
+  tab = wake(4242, 3)
+  stroll(tab, [:east, :east, :east, :east, :south, :south, :south, :south, :west, :west])
+  for width in [320, 390] {
+    tab.resize(width, 800)
+    wait(1s)
+    sketches = tab.bounding_boxes(css(".page:not(.abroad) .note"))
+    expect sketches.count(it => it.y == sketches[0].y) >= 3
+
+    (route, pages) = (tab.bounding_box(css(".notebook figure")), tab.bounding_box(css(".pages")))
+    expect tab.is_visible("Her route") and not route.overlaps(pages)
+    expect pages.x + pages.width >= route.x + route.width
+    expect not tab.overflows_horizontally(css("html, .note"))
+  }
 }
