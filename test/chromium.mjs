@@ -46,8 +46,10 @@ async function openTab(sendToBrowser, origin) {
   const { targetId } = await sendToBrowser("Target.createTarget", { url: "about:blank" })
   const { sessionId } = await sendToBrowser("Target.attachToTarget", { targetId, flatten: true })
   const send = (method, params) => sendToBrowser(method, params, sessionId)
-  const screen = { width: 1280, height: 800, deviceScaleFactor: 1, mobile: false }
-  await send("Emulation.setDeviceMetricsOverride", screen)
+  const screen = { deviceScaleFactor: 1, mobile: false }
+  const resize = (width, height) =>
+    send("Emulation.setDeviceMetricsOverride", { ...screen, width, height })
+  await resize(1280, 800)
   await send("Emulation.setDefaultBackgroundColorOverride", { color: { r: 0, g: 0, b: 0, a: 0 } })
 
   // Calls a function in the page, so it can use only its arguments and what the browser has.
@@ -61,6 +63,7 @@ async function openTab(sendToBrowser, origin) {
 
   return {
     run,
+    resize,
     visit: path => send("Page.navigate", { url: origin + path }),
     // A PNG, in base64.
     photograph: async clip => (await send("Page.captureScreenshot", { clip })).data,

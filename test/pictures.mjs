@@ -180,12 +180,12 @@ async function inspectMap(tab) {
 }
 
 // Saves a day as another tab would, which is quicker than walking it.
-async function skipTo(tab, country, today) {
+async function skipTo(tab, country, today, past = []) {
   await tab.run(newValue => {
     localStorage.setItem("journal", newValue)
     const change = { key: "journal", newValue, storageArea: localStorage }
     dispatchEvent(new StorageEvent("storage", change))
-  }, JSON.stringify({ tours: [{ country, today }] }))
+  }, JSON.stringify({ tours: [{ country, past, today }] }))
 }
 
 async function kindsIn(tab, within) {
@@ -240,6 +240,31 @@ async function inspectCountry(tab, country) {
   }
 }
 
+// On a phone the atlas's pages wrap. A line parts two that share a row, and never begins one.
+async function inspectPagePicker(tab) {
+  await tab.resize(390, 2000)
+  await tab.visit("/?country=4242")
+  await tab.run(settle, ".atlas", "Falmesia")
+  const guessed = { pin: { column: 4, row: 3 }, is_over: true }
+  const moves = [...Array(4).fill("east"), ...Array(4).fill("south"), "west", "west"]
+  await skipTo(tab, 4242, { moves }, [guessed, guessed])
+  await tab.run(settle, ".page-picker", "1 district south")
+
+  const pages = await tab.run(() => [...document.querySelectorAll(".page-picker button")].map(
+    it => ({ name: it.textContent, ...it.getBoundingClientRect().toJSON() }),
+  ))
+  if (pages.at(-1).y === pages[0].y) fail("The atlas's pages no longer wrap, so this needs more.")
+
+  // The first page is picked, so neither it nor the next has a line.
+  for (const { name, x, y, height } of pages.slice(2)) {
+    const edge = { x: Math.round(x) - 2, y: y + height / 2, width: 4, height: 1, scale: 1 }
+    const pixels = await tab.pixelsOf(await tab.photograph(edge))
+    const hasLine = pixels.some(pixel => colorsDiffer(pixel, pixels.at(-1)))
+    if (hasLine && x === pages[0].x) fail(`A stray line begins the row of "${name}".`)
+    if (!hasLine && x > pages[0].x) fail(`No line parts "${name}" from the page before it.`)
+  }
+}
+
 // She knows which way she walked, so a border's rivals are those on the same side.
 const sideOf = ({ label }) => label.split(" to the ")[1]
 
@@ -258,6 +283,7 @@ function compareRivals(kind) {
 
 await withTab(process.env.SITE, async tab => {
   for (const country of countries) await inspectCountry(tab, country)
+  await inspectPagePicker(tab)
 })
 kinds.forEach(compareRivals)
 console.log(`Looked at ${inspected.size} drawings of ${approved.size} things.`)
