@@ -2,7 +2,7 @@
 import json { Json }
 import ./grid { Bearing, Cell, Offset }
 import ./records { Country }
-import ./scenes { Scene, Sight, could_see, walk }
+import ./scenes { Scene, Sight, agrees_with_atlas, could_see, walk }
 
 // A sight, and which district it was in, counted from where she woke. The notebook has a page for
 // each offset.
@@ -133,10 +133,12 @@ pub fn deciding_clue(deductions: [Deduction]) -> Size? {
   deductions.find_where(step => step.remaining.size == 1)
 }
 
-// Wherever she walks, nothing that she sees can rule out the district where she really woke.
-pub proof fn never_misleads(country: Country, home: Cell, moves: [Bearing]) {
+// Nothing that she sees can rule out the district where she really woke. `walk` and `Day.scenes`
+// both claim that their scenes agree with the atlas, so that holds however she walks or hurries.
+pub proof fn never_misleads(country: Country, home: Cell, scenes: [Scene]) {
   require country.cells().has(home)
-  claim every step in review(country, walk(country, home, moves)) { step.remaining.has(home) }
+  require every scene in scenes { agrees_with_atlas(scene, country, home) }
+  claim every step in review(country, scenes) { step.remaining.has(home) }
 }
 
 // A district can't be ruled out by a notebook that could have been filled there.

@@ -4,8 +4,8 @@ import ./clues { Clue, candidates }
 import ./customs { Custom }
 import ./grid { Bearing, Cell, Offset }
 import ./records { Country }
-import ./roads { is_crossroads_or_border, keeps_to_roads, position_after }
-import ./scenes { Scene, could_see, walk }
+import ./roads { is_crossroads_or_border, keeps_to_roads, position_after, runs_two_miles }
+import ./scenes { Scene, agrees_with_atlas, could_see, walk }
 import ./starts { short_walk }
 
 pub const daylight = 12  // A mile takes an hour, since she stops to sketch.
@@ -61,6 +61,14 @@ fn after_pressing(pressed: Clue, ticks: [Clue]) -> List<Clue> {
 
 // The scene at each mile, from the one that she wakes to. One that she hurried past has no sights.
 pub fn Day.scenes(self, country: Country, home: Cell) -> List<Scene> {
+  spec walked = walk(country, home, @moves)
+  claim result.size == walked.size and every mile in 0..result.size {
+    result[mile]
+      == if @hurried_past.has(mile) { Scene { ..walked[mile], sights: [] } } else { walked[mile] }
+  }
+
+  claim every scene in result { agrees_with_atlas(scene, country, home) }
+
   var scenes = walk(country, home, @moves)
   for mile, edit scene in scenes {
     if @hurried_past.has(mile) { scene.sights = [] }
@@ -74,11 +82,14 @@ fn is_on_a_lane(mile: Int) -> Bool { mile % 2 == 1 }
 
 // A saved day can say anything. One that was really played keeps to the roads, and pins no water.
 // She only hurries past a lane, and never the one that she's standing on.
+pub spec fn Day.could_be_played(self, country: Country, home: Cell) -> Bool {
+  (@moves.is_empty() or keeps_to_roads(@moves, country, home))
+    and (every mile in @hurried_past { 0 < mile < @moves.size and mile % 2 == 1 })
+    and if @pin is some(pin) { country.cells().has(pin) }
+}
+
 pub fn Day.is_possible(self, country: Country, home: Cell) -> Bool {
-  claim result
-    == ((@moves.is_empty() or keeps_to_roads(@moves, country, home))
-      and (every mile in @hurried_past { 0 < mile < @moves.size and mile % 2 == 1 })
-      and if @pin is some(pin) { country.cells().has(pin) })
+  claim result == @could_be_played(country, home)
 
   if not @hurried_past.all(mile => is_on_a_lane(mile) and mile < @moves.size) { return false }
   if @pin is some(pin) and not country.cells().has(pin) { return false }
@@ -146,12 +157,12 @@ pub fn Day.apply(edit self, act: Act, country: Country, home: Cell) {
   claim every tick in @ticks() { old @ticks().has(tick) or act == :tick(tick) }
   claim if act is :rub_out and not old @is_over { @ticks().is_empty() and @crossed_out.is_empty() }
 
-  claim if old @is_possible(country, home) { @is_possible(country, home) }
+  claim if old @could_be_played(country, home) { @could_be_played(country, home) }
 
   if @is_over { return }
   match act {
     :step(bearing) => if @can_step(bearing, country, home) { @moves.push(bearing) }
-    :hurry(bearing) => if @can_step(bearing, country, home) { @hurry(bearing) }
+    :hurry(bearing) => @hurry(bearing, country, home)
     :tick(clue) => (@ticked, @page_ticks) = ([], after_pressing(clue, @ticks()))
     :cross_out(cell) if @crossed_out.has(cell) => @crossed_out.retain(other => other != cell)
     :cross_out(cell) => @crossed_out.push(cell)
@@ -162,8 +173,9 @@ pub fn Day.apply(edit self, act: Act, country: Country, home: Cell) {
 }
 
 // A lane always runs on to a crossroads or a border, and dusk never falls on one.
-fn Day.hurry(edit self, bearing: Bearing) {
-  require @moves.size < daylight
+fn Day.hurry(edit self, bearing: Bearing, country: Country, home: Cell) {
+  if not @can_step(bearing, country, home) { return }
+  proof runs_two_miles(@moves, bearing, country, home)
 
   @moves.push(bearing)
   if is_on_a_lane(@moves.size) {

@@ -1,9 +1,9 @@
 // How her ticks compare with her sketches, and with the truth.
 import ./clues { Clue, are_rivals, noted, review }
 import ./day { Day }
-import ./grid { Bearing, Cell }
+import ./grid { Cell }
 import ./records { Country, has_one_record_per_cell }
-import ./scenes { Sight, could_see, walk }
+import ./scenes { Scene, Sight, agrees_with_atlas, could_see }
 
 // A mistaken tick holds the rival that she really sketched.
 pub type Marking = right | mistaken(Sight) | unseen
@@ -38,7 +38,7 @@ pub fn false_ticks(day: Day, country: Country, home: Cell) -> List<Clue> {
 }
 
 pub proof fn right_ticks_never_fade_home(day: Day, country: Country, home: Cell) {
-  spec notebook = noted(walk(country, home, day.moves))
+  spec notebook = noted(day.scenes(country, home))
 
   require country.cells().has(home) and not day.crossed_out.has(home)
   require every tick in day.ticks() { mark(tick, notebook) == :right }
@@ -50,15 +50,16 @@ pub proof fn right_ticks_never_fade_home(day: Day, country: Country, home: Cell)
 
 // That holds even if other ticks are wrong.
 pub proof fn a_right_tick_is_never_blamed(day: Day, country: Country, home: Cell, tick: Clue) {
-  require mark(tick, noted(walk(country, home, day.moves))) == :right
+  require mark(tick, noted(day.scenes(country, home))) == :right
   claim not false_ticks(day, country, home).has(tick)
 }
 
 // So one right tick never replaces another, and all her sketches can be ticked at once.
-pub proof fn sketches_are_never_rivals(country: Country, home: Cell, moves: [Bearing]) {
+pub proof fn sketches_are_never_rivals(country: Country, home: Cell, scenes: [Scene]) {
   require has_one_record_per_cell(country)
+  require every scene in scenes { agrees_with_atlas(scene, country, home) }
 
-  spec notebook = noted(walk(country, home, moves))
+  spec notebook = noted(scenes)
   claim every a in notebook {
     every b in notebook { a.answers(b) == (a == b) }
   }
@@ -66,7 +67,7 @@ pub proof fn sketches_are_never_rivals(country: Country, home: Cell, moves: [Bea
 
 // With every sketch ticked rightly and no other mark, the map leaves what the review ends with.
 pub proof fn full_ticks_match_the_review(day: Day, country: Country, home: Cell) {
-  spec scenes = walk(country, home, day.moves)
+  spec scenes = day.scenes(country, home)
 
   require day.crossed_out.is_empty()
   require every tick in day.ticks() { noted(scenes).has(tick) }

@@ -58,6 +58,24 @@ pub proof fn begins_on_roads(moves: [Bearing], miles: Int, country: Country, hom
   }
 }
 
+proof fn alternates(moves: [Bearing]) {
+  spec at = position_after(moves)
+  claim ((at.east + at.south) % 2 == 0) == (moves.size % 2 == 0)
+
+  if not moves.is_empty() { alternates(moves[..moves.size - 1]) }
+}
+
+// She's at a crossroads or a border after every even mile, and a road that leaves one runs on for
+// two miles.
+pub proof fn runs_two_miles(moves: [Bearing], bearing: Bearing, country: Country, home: Cell) {
+  require keeps_to_roads(moves + [bearing], country, home)
+  claim is_crossroads_or_border(position_after(moves)) == (moves.size % 2 == 0)
+  claim is_crossroads_or_border(position_after(moves + [bearing])) == (moves.size % 2 == 1)
+  claim if moves.size % 2 == 0 { keeps_to_roads(moves + [bearing] + [bearing], country, home) }
+
+  alternates(moves)
+}
+
 pub spec fn is_on_land(offset: Offset, country: Country, home: Cell) -> Bool {
   any district in country.districts { lies_at(district, home, offset) }
 }

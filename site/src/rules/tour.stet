@@ -34,14 +34,14 @@ pub fn Tour.finished_days(self) -> List<Day> {
 // Whether these days could have been played to their ends, on the first mornings of a tour.
 spec fn were_played(days: [Day], country: Country, starts: [Start]) -> Bool {
   days.size <= starts.size and every morning in 0..days.size {
-    days[morning].is_over and days[morning].is_possible(country, starts[morning].home)
+    days[morning].is_over and days[morning].could_be_played(country, starts[morning].home)
   }
 }
 
 spec fn Tour.is_possible(self, country: Country, starts: [Start]) -> Bool {
   @past.size < starts.size
     and were_played(@past, country, starts)
-    and @today.is_possible(country, starts[@past.size].home)
+    and @today.could_be_played(country, starts[@past.size].home)
 }
 
 // Damage to one day doesn't reopen the guesses before it.
