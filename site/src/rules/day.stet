@@ -80,18 +80,24 @@ pub fn Day.scenes(self, country: Country, home: Cell) -> List<Scene> {
 // Crossroads and borders are two miles apart, so every odd mile is on a lane between them.
 fn is_on_a_lane(mile: Int) -> Bool { mile % 2 == 1 }
 
+fn Day.goes_straight_on(self, mile: Int) -> Bool {
+  0 < mile < @moves.size and @moves[mile] == @moves[mile - 1]
+}
+
 // A saved day can say anything. One that was really played keeps to the roads, and pins no water.
-// She only hurries past a lane, and never the one that she's standing on.
+// She only hurries past a lane, and goes straight on from it.
 pub spec fn Day.could_be_played(self, country: Country, home: Cell) -> Bool {
   (@moves.is_empty() or keeps_to_roads(@moves, country, home))
-    and (every mile in @hurried_past { 0 < mile < @moves.size and mile % 2 == 1 })
+    and (every mile in @hurried_past {
+      0 < mile < @moves.size and mile % 2 == 1 and @moves[mile] == @moves[mile - 1]
+    })
     and if @pin is some(pin) { country.cells().has(pin) }
 }
 
 pub fn Day.is_possible(self, country: Country, home: Cell) -> Bool {
   claim result == @could_be_played(country, home)
 
-  if not @hurried_past.all(mile => is_on_a_lane(mile) and mile < @moves.size) { return false }
+  if not @hurried_past.all(mile => is_on_a_lane(mile) and @goes_straight_on(mile)) { return false }
   if @pin is some(pin) and not country.cells().has(pin) { return false }
   @moves.is_empty() or walk(country, home, @moves).size > @moves.size
 }

@@ -75,11 +75,13 @@ test "hurrying is walking until she's off the lane, and seeing only where she st
   }
 }
 
-test "a saved day can only have hurried past a lane that's behind her" {
+test "a saved day can only have hurried past a lane that she went straight through" {
   for mile in [Int.min_value(), -1, 0, 1, 2, 3, 5, Int.max_value()] {
     day = Day { moves: [:east, :east, :east], hurried_past: [mile] }
     expect day.is_possible(tiny_country(), arn) == (mile == 1)
   }
+
+  expect not Day { moves: [:east, :west], hurried_past: [1] }.is_possible(tiny_country(), arn)
 }
 
 test "a guess needs a pin on land" {
