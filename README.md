@@ -39,6 +39,7 @@ It's a web page of HTML and SVG, written in Stet. Stet's pages are experimental,
 - **A start has one telling walk, and may have no other.** The player isn't told which it is. In countries 1 to 5,000, a plain 12-mile round of all four lanes and three borders settles nearly every first morning, but only 69% of fifth ones.
 - **Only 50 tours are kept.** A move in a 51st country drops the tour that has gone longest unplayed, with no notice, and it can then be guessed afresh.
 - **A damaged day starts over with no notice,** though she may already have seen its answer.
+- **A tab that's still open from before Hurry** reads the new saves, but takes every mile as seen. If it saves, the miles that she hurried past give their clues from then on.
 - **Tours are in the browser's plain storage.** If two tabs save within a few milliseconds, one move may be lost, and a browser that's killed may lose its last minute, even a guess.
 
 ## The rules that it keeps
@@ -47,8 +48,8 @@ The proofs are about the plain functions in rules/, and hold for calls that retu
 
 **The scenery and the atlas come from the same records.**
 - Proved: a walk starts at her own crossroads. Each move takes her a mile along a road in its direction, and she stops early only where there's no road. Each scene lists all that the records put at that spot, and nothing else. A border is the same spot from either side.
-- Tested: a picture has the customs that its scene lists and no others, and the right kind of border. The map's tints, symbols, rivers, ranges and coast match the records. The legend fits a phone. A name stays in its district, and fewer than one in 100 touches a peak, for want of room.
-- Tested by pixels: every custom and border can be seen on the road, in the notebook and in the review, and every custom in the legend too. Each roof, crop, fence and border matches an approved picture and differs from its rivals, a roof by its shape alone. That's on a wide screen in the morning, and not on a phone or at dusk.
+- Tested: a picture has the customs that its scene lists and no others, and the right kind of border. The map's tints, symbols, rivers, ranges and coast match the records. The legend and the notebook fit a phone. A name stays in its district, and fewer than one in 100 touches a peak, for want of room.
+- Tested by pixels: every custom and border can be seen on the road, in the notebook and in the review, and every custom in the legend too. Each roof, crop, fence and border matches an approved picture and differs from its rivals, a roof by its shape alone. That's on a wide screen in the morning, and not on a phone or at dusk. On a phone, no row of the atlas's pages begins with a line.
 
 **She only wakes where a short walk singles out one district.**
 - Proved: every chosen start has a walk of at most five miles whose clues fit that district and no other, and no shorter walk would do. The same walk from any other district would fill her notebook differently. That's one walk, and not every walk, so a player may need more.
@@ -56,9 +57,13 @@ The proofs are about the plain functions in rules/, and hold for calls that retu
 - Tested: a country has five such districts, and no two of its districts share a place. The tests try a sample, and slow/every_country.stet has tried all 999,999.
 
 **The review uses exactly the clues that came into view.**
-- Proved: it has every sight of every scene that she passed, once for each district that it was in, and nothing else. What she saw at an earlier mile comes first. Each step leaves just the districts that fit the clues so far, and never drops the one where she woke.
-- Tested: the cards, counts and map agree with notes taken from the screen at each mile, on long walks in four countries with every sketch ticked. Wrong ticks don't change them. The walks turn corners, double back, and reach a pass, a river and a shore from the far side. A quick second click can't hurry her past a scene.
+- Proved: it has every sight of every scene where she stopped, once for each district that it was in, and nothing else. The only mile where she doesn't stop is the middle of a two-mile hurry. What she saw at an earlier mile comes first. Each step leaves just the districts that fit the clues so far, and never drops the one where she woke.
+- Tested: the cards, counts and map agree with notes taken from the screen at each stop, on long walks in five countries with every sketch ticked. Wrong ticks don't change them. The walks turn corners, double back, hurry, and reach a pass, a river and a shore from the far side. A mile that she hurries past is never drawn, and a quick second click can't cut a scene short.
 - Tested: each review and each morning opens as it would in a fresh tab, with the whole map in view.
+
+**Hurrying costs the same daylight and points as walking.**
+- Proved: a hurry adds the same miles as walking one, and then another unless she's at a crossroads or a border, and her pin earns the same points. If she can set off at all, she ends at a crossroads or a border. A plain step adds one mile, which she sees, or none if she can't walk there.
+- Tested: that the switch chooses between the two, by key, click and tap, and when it goes off. So are the time that a hurry takes on the screen, the hours that are shown and her route.
 
 **Ticks narrow the map as clues do, and give nothing away.**
 - Proved: her marks leave a district just when it isn't crossed out and every tick would be true had she woken there. That goes only by her marks and the atlas.
@@ -77,7 +82,7 @@ The proofs are about the plain functions in rules/, and hold for calls that retu
 - Tested: the totals, and that a tour survives a reload and a second tab. A tab that has fallen behind catches up at its next move. It can't guess twice, guess any district but the one on its button, or skip a review.
 
 **A saved tour can always be played on.** If it has a day that couldn't have been played, that day starts over. Any days after that one, after an unfinished one or after the fifth are dropped. Ticks and crosses that can be read are kept, whatever they say.
-- Proved: whatever was read, the tour that's resumed has no more days than starts, each earlier day ended in a guess, every walk keeps to the roads and every pin is on land. The guesses before the damage stand, and a tour that was really played is resumed as it was.
+- Proved: whatever was read, the tour that's resumed has no more days than starts, each earlier day ended in a guess, every walk keeps to the roads, every mile that she hurried past is a lane that she went straight through, and every pin is on land. The guesses before the damage stand, and a tour that was really played is resumed as it was.
 - Tested: the reading. A day that can't be read starts over too, and a tour that can't is left out, but all else is read as it was saved. Only a journal that isn't a list of tours in JSON is replaced by an empty one. A damaged tour loads and plays without a panic.
 
 ## The code
@@ -86,7 +91,7 @@ The page is all in site/src.
 
 | Where | What |
 |-|-|
-| rules/ | The records, scenes, clues, starts, ticks and scoring. These have no vars or views, and hold all the proofs. roads.stet is only for the claims, and says again where the roads run. |
+| rules/ | The records, scenes, clues, starts, ticks and scoring. These have no vars or views, and hold all the proofs. roads.stet is only for the claims, and says again where the roads run. hurrying.stet has only proofs. |
 | invention/ | Makes a country from its number. Links and saved tours hold only that number, so a change here, or to the choice of starts, changes what they mean. |
 | scenery/ | The pictures of the road. |
 | atlas/, review/ | The map, and what follows a guess. |
@@ -94,4 +99,4 @@ The page is all in site/src.
 
 test/pictures.mjs is the test of pixels, and says how to approve a new drawing. slow/every_country.stet takes minutes, so run it by hand after a change to invention/ or the scenes.
 
-It uses Stet's look, icons, tabs, dialog, toasts, shortcuts, zoomable and data_table. It leaves tooltips, since the only hover text is on the map's shapes, where SVG's own `<title>` serves. The atlas picks a page with the look's segmented buttons, since its tabs are for the plates.
+It uses Stet's look, icons, tabs, dialog, toasts, shortcuts, zoomable and data_table. It leaves tooltips, since the only hover text is on the map's shapes, where SVG's own `<title>` serves. The atlas picks a page with the look's segmented buttons, since its tabs are for the plates. Hurry is the browser's own switch, in the look's style.
