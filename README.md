@@ -47,26 +47,26 @@ It's a web page of HTML and SVG, written in Stet. Stet's pages are experimental,
 The proofs are about the plain functions in rules/, and hold for calls that return. They stop at the page: that it passes them the right values, and draws their answers, is only tested. Nothing about inventing a country is proved either, and some proofs take it that no two districts share a place on the grid.
 
 **The scenery and the atlas come from the same records.**
-- Proved: a walk starts at her own crossroads. Each move takes her a mile along a road in its direction, and she stops early only where there's no road. Each scene lists all that the records put at that spot, and nothing else. A border is the same spot from either side.
+- Proved: a walk starts at her own crossroads, and each mile follows a road in the direction that she chose. Until dark or her guess, she can go wherever there's a road. Each scene where she stops lists all that the records put at that spot, and nothing else. A border is the same spot from either side.
 - Tested: a picture has the customs that its scene lists and no others, and the right kind of border. The map's tints, symbols, rivers, ranges and coast match the records. The legend and the notebook fit a phone. A name stays in its district, and fewer than one in 100 touches a peak, for want of room.
 - Tested by pixels: every custom and border can be seen on the road, in the notebook and in the review, and every custom in the legend too. Each roof, crop, fence and border matches an approved picture and differs from its rivals, a roof by its shape alone. That's on a wide screen in the morning, and not on a phone or at dusk. On a phone, no row of the atlas's pages begins with a line.
 
 **She only wakes where a short walk singles out one district.**
-- Proved: every chosen start has a walk of at most five miles whose clues fit that district and no other, and no shorter walk would do. The same walk from any other district would fill her notebook differently. That's one walk, and not every walk, so a player may need more.
-- Proved: if five districts have such a walk, a tour has five starts, all different. They run from the fewest lookalikes to the most that any such district has, though two mornings may tie. A lookalike keeps the same four customs.
+- Proved: every chosen start has a walk of at most five miles whose clues fit that district and no other, and no shorter walk would do. The same walk from any other district would fill her notebook differently. That's one walk, with Hurry off. Another walk may not be enough, and nor may the same one in a hurry.
+- Proved: if five districts have such a walk, a tour has five starts, all different. A district's lookalikes are those with the same four customs. Of the districts that have such a walk, the first start has the fewest lookalikes and the last has the most. No morning has fewer than the one before.
 - Tested: a country has five such districts, and no two of its districts share a place. The tests try a sample, and slow/every_country.stet has tried all 999,999.
 
 **The review uses exactly the clues that came into view.**
-- Proved: it has every sight of every scene where she stopped, once for each district that it was in, and nothing else. The only mile where she doesn't stop is the middle of a two-mile hurry. What she saw at an earlier mile comes first. Each step leaves just the districts that fit the clues so far, and never drops the one where she woke.
+- Proved: it has every sight of every scene where she stopped, once for each district that it was in, and nothing else. The only mile where she doesn't stop is the middle of a two-mile hurry. What she saw at an earlier mile comes first. Each clue leaves just the districts that fit the clues so far, and never drops the one where she woke.
 - Tested: the cards, counts and map agree with notes taken from the screen at each stop, on long walks in five countries with every sketch ticked. Wrong ticks don't change them. The walks turn corners, double back, hurry, and reach a pass, a river and a shore from the far side. A mile that she hurries past is never drawn, and a quick second click can't cut a scene short.
 - Tested: each review and each morning opens as it would in a fresh tab, with the whole map in view.
 
 **Hurrying costs the same daylight and points as walking.**
-- Proved: a hurry adds the same miles as walking one, and then another unless she's at a crossroads or a border, and her pin earns the same points. If she can set off at all, she ends at a crossroads or a border. A plain step adds one mile, which she sees, or none if she can't walk there.
+- Proved: a hurry takes her to the next crossroads or border, by the same miles and for the same points as walking there. With Hurry off she goes one mile, and sees it. Where she can't walk, neither moves her.
 - Tested: that the switch chooses between the two, by key, click and tap, and when it goes off. So are the time that a hurry takes on the screen, the hours that are shown and her route.
 
 **Ticks narrow the map as clues do, and give nothing away.**
-- Proved: her marks leave a district just when it isn't crossed out and every tick would be true had she woken there. That goes only by her marks and the atlas.
+- Proved: a district fades just when it's crossed out, or some tick would be false had she woken there. That goes only by her marks and the atlas, and not by where she really woke.
 - Proved: right ticks never fade the district where she woke. No two of her sketches are rivals, so all can be ticked at once. If they are, with no other mark, the map leaves exactly the districts that the review ends with.
 - Proved: a tick is marked right, mistaken or unseen just as her sketches say, and a mistaken one comes with its rival. The ticks that are blamed are exactly those that are false where she woke, and none of them is right. Her district has faded just when there's such a tick, or a cross on it.
 - Proved: the deciding clue is the first that leaves one district. Finding its mile, and stopping the replay there, are only tested.
@@ -74,16 +74,16 @@ The proofs are about the plain functions in rules/, and hold for calls that retu
 
 **Customs spread from their birthplaces, slowed by mountains and rivers.** Crossing a border takes 10 years in open country, 30 at a river and 60 over mountains, and a district keeps whichever rival arrives first. This is only tested, against a slow model and in the finished records.
 
-**A guess is final.** The right district earns 100 points, less 5 for each mile after the fifth, and one that borders it earns 25.
+**A guess is final.** The right district earns 100 points, less 5 for each mile after the fifth, and one that borders it earns 25. Here a move is anything that she does in a day: walking, hurrying, marking, pinning or guessing.
 - Proved: a day earns just those points, has at most 12 miles, and ends only with a guess. Neither a move nor a new morning changes a finished day. Nor do they change another country's tour, except that only the latest 50 tours are kept.
-- Proved: a move or a new morning is carried out just as it was asked for, unless it comes from a tab that has fallen behind, and then it changes nothing. The one exception is a pin or a guess on the same morning, which counts, since it names its district.
-- Proved: during a day, her pin moves only where she puts it, and a tick or a cross goes only when she undoes it, ticks a rival on the same page or rubs them all out. A press ticks or unticks just what was pressed, and leaves it no rival.
+- Proved: a move or a new morning takes effect, unless it comes from a tab that has fallen behind, and then the tour stays as it was. Such a tab can still pin or guess on the same morning, if no guess has been made.
+- Proved: during a day, her pin moves only where she puts it, and a tick or a cross goes only when she undoes it, ticks a rival on the same page or rubs them all out. A press ticks or unticks just what was pressed, and leaves it no rival. That crossing out adds or removes that district's cross, and that no other cross appears, is only tested.
 - Checked by the compiler: the page saves only for a move or a new morning.
 - Tested: the totals, and that a tour survives a reload and a second tab. A tab that has fallen behind catches up at its next move. It can't guess twice, guess any district but the one on its button, or skip a review.
 
-**A saved tour can always be played on.** If it has a day that couldn't have been played, that day starts over. Any days after that one, after an unfinished one or after the fifth are dropped. Ticks and crosses that can be read are kept, whatever they say.
-- Proved: whatever was read, the tour that's resumed has no more days than starts, each earlier day ended in a guess, every walk keeps to the roads, every mile that she hurried past is a lane that she went straight through, and every pin is on land. The guesses before the damage stand, and a tour that was really played is resumed as it was.
-- Tested: the reading. A day that can't be read starts over too, and a tour that can't is left out, but all else is read as it was saved. Only a journal that isn't a list of tours in JSON is replaced by an empty one. A damaged tour loads and plays without a panic.
+**A saved tour can always be played on.** If it has a day that couldn't have been played, that day starts over. Any days after that one, after an unfinished one or after the fifth are dropped. A tick or a cross that can be read never makes a day start over, whatever it says.
+- Proved: whatever was read, the tour that's resumed has at most five days, and each earlier day ended in a guess. Its walks keep to the roads, and its pins are on land. Every mile that she hurried past is a lane that she went straight through. The guesses before the damage stand, and a tour that was really played is resumed as it was.
+- Tested: the reading. A day with any part that can't be read starts over too, and a tour that can't be read is left out, but all else is read as it was saved. If the save as a whole isn't a list of tours in JSON, as when it's cut short, every tour is lost. A damaged tour loads and plays without a panic.
 
 ## The code
 
