@@ -1,4 +1,4 @@
-// Shows the built site in Chromium, for pictures.mjs. Stet's own tabs can't read an SVG's pixels.
+// Shows the built site in Chromium, for the scripts. Stet's own tabs can't read an SVG's pixels.
 import { spawn } from "node:child_process"
 import { once } from "node:events"
 import { mkdtemp, readFile, rm } from "node:fs/promises"

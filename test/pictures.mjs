@@ -8,17 +8,12 @@
 //     stet build && SITE=site/tmp/site test/pictures.mjs
 import { existsSync, readFileSync, writeFileSync } from "node:fs"
 import { withTab } from "./chromium.mjs"
+import {
+  colorsDiffer, countries, difference, fail, isClear, leastInView, percent, settle, shareInView,
+  skipTo,
+} from "./looking.mjs"
 
-// Between them, their first mornings have every custom, and every kind of border on every side.
-const countries = [1, 5, 23, 24, 26, 27, 45]
-
-const isClear = pixel => pixel[3] < 128
 const isInk = ([red, green, blue]) => 0.3 * red + 0.59 * green + 0.11 * blue < 74
-
-function colorsDiffer(a, b) {
-  if (isClear(a) || isClear(b)) return isClear(a) !== isClear(b)
-  return Math.hypot(a[0] - b[0], a[1] - b[1], a[2] - b[2]) > 40
-}
 
 // A house's colors mean nothing, so only its outline and its dark lines count.
 function shapesDiffer(a, b) {
@@ -28,7 +23,7 @@ function shapesDiffer(a, b) {
 
 // `frame` is the left, top, width and height of the part that's compared, in the drawing's units.
 const kinds = [
-  { name: "roof", count: 6, selector: ".house", frame: [-110, -158, 220, 112] },
+  { name: "roof", count: 6, selector: ".house", frame: [-110, -158, 220, 112], differ: shapesDiffer },
   { name: "crop", count: 6, selector: "[fill*=crop]", frame: [0, -116, 120, 122] },
   { name: "fence", count: 6, selector: "[fill*=fence]", frame: [0, -66, 120, 72] },
   { name: "border", count: 16, selector: "[class*=border-]", frame: [0, 0, 960, 520], zoom: 1 / 8 },
@@ -38,36 +33,12 @@ const kinds = [
 const mostThatLikesDiffer = 0.02
 const leastThatRivalsDiffer = 0.07  // The closest, crow steps and bell gables, differ by 0.09.
 
-// How much of its scene or sketch a drawing has to take up, with all else in place.
-const leastInView = 0.01
-const leastLettering = 0.0005  // For thin marks, such as letters and the map's rivers.
-
-function fail(message) {
-  console.error(message)
-  process.exitCode = 1
-}
-
-function difference(a, b, kind) {
-  const differ = kind?.name === "roof" ? shapesDiffer : colorsDiffer
-  if (a.length !== b.length) throw new Error("two pictures have different sizes")
-  const covered = a.filter((pixel, i) => !isClear(pixel) || !isClear(b[i])).length
-  return a.filter((pixel, i) => differ(pixel, b[i])).length / Math.max(covered, 1)
-}
-
-const percent = share => `${(share * 100).toFixed(1)}%`
-
-// These three run in the page.
-
-async function settle(selector, text) {
-  for (let tries = 0; !document.querySelector(selector)?.textContent.includes(text); tries++) {
-    if (tries === 6000) throw new Error(`"${text}" never appeared`)
-    await new Promise(resolve => setTimeout(resolve, 10))
-  }
-  for (const animation of document.getAnimations()) animation.cancel()
-}
+// Thin marks, such as letters and the map's rivers, take up less of a picture than `leastInView`.
+const leastLettering = 0.0005
 
 // Leaves just one drawing showing, with its frame at the corner of the window. It's still the
 // page's own element, under the page's styles. A border's plants and hills are random, so they go.
+// This runs in the page.
 function singleOut(selector, [left, top, width, height], zoom) {
   const drawing = [...document.querySelectorAll(selector)].at(-1)
   const svg = drawing.ownerSVGElement
@@ -87,20 +58,6 @@ function singleOut(selector, [left, top, width, height], zoom) {
     for (const [element] of styles) element.style.cssText = ""
   }
   return { x: scrollX, y: scrollY, width: width * zoom, height: height * zoom, scale: 1 }
-}
-
-// Returns where the picture that holds these drawings is.
-function setHidden(selector, isHidden) {
-  const drawings = document.querySelectorAll(selector)
-  for (const drawing of drawings) drawing.style.visibility = isHidden ? "hidden" : ""
-  const { x, y, width, height } = drawings[0].ownerSVGElement.getBoundingClientRect()
-  return { x: x + scrollX, y: y + scrollY, width, height, scale: Math.min(1, 320 / width) }
-}
-
-async function shareInView(tab, selector) {
-  const without = await tab.pixelsOf(await tab.photograph(await tab.run(setHidden, selector, true)))
-  const whole = await tab.pixelsOf(await tab.photograph(await tab.run(setHidden, selector, false)))
-  return difference(whole, without)
 }
 
 // The picture on file for each label that has been seen, with its kind.
@@ -130,7 +87,7 @@ async function inspect(tab, within, kind, label, where) {
     approved.set(label, { label, kind, pixels: await tab.pixelsOf(readFileSync(file, "base64")) })
   }
 
-  const change = difference(await tab.pixelsOf(png), approved.get(label).pixels, kind)
+  const change = difference(await tab.pixelsOf(png), approved.get(label).pixels, kind.differ)
   if (change > mostThatLikesDiffer) {
     fail(`${subject} differs from test/${name} by ${percent(change)}.`)
   }
@@ -177,15 +134,6 @@ async function inspectMap(tab) {
     const inView = await shareInView(tab, `.map .${mark}`)
     if (inView < leastLettering) fail(`The map's ${mark}s can't be seen.`)
   }
-}
-
-// Saves a day as another tab would, which is quicker than walking it.
-async function skipTo(tab, country, today, past = []) {
-  await tab.run(newValue => {
-    localStorage.setItem("journal", newValue)
-    const change = { key: "journal", newValue, storageArea: localStorage }
-    dispatchEvent(new StorageEvent("storage", change))
-  }, JSON.stringify({ tours: [{ country, past, today }] }))
 }
 
 async function kindsIn(tab, within) {
@@ -273,7 +221,7 @@ function compareRivals(kind) {
   if (rivals.length !== kind.count) fail(`Saw ${rivals.length} of ${kind.count} ${kind.name}s.`)
   for (const [i, a] of rivals.entries()) {
     for (const b of rivals.slice(0, i).filter(other => sideOf(other) === sideOf(a))) {
-      const gap = difference(a.pixels, b.pixels, kind)
+      const gap = difference(a.pixels, b.pixels, kind.differ)
       if (gap < leastThatRivalsDiffer) {
         fail(`"${a.label}" and "${b.label}" differ by only ${percent(gap)}.`)
       }
