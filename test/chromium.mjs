@@ -9,6 +9,14 @@ import { extname, join } from "node:path"
 const timeLimit = 300_000
 const contentTypes = { ".html": "text/html", ".js": "text/javascript", ".css": "text/css" }
 
+// Forced colors are what a high-contrast theme turns on.
+const themes = {
+  "usual": { scheme: "light", forcedColors: "none" },
+  "dark high-contrast": { scheme: "dark", forcedColors: "active" },
+  "light high-contrast": { scheme: "light", forcedColors: "active" },
+  "automatic dark": { scheme: "dark", forcedColors: "none", darkensSites: true },
+}
+
 async function serve(site) {
   const server = createServer(async (request, response) => {
     const { pathname } = new URL(request.url, "http://127.0.0.1")
@@ -65,31 +73,49 @@ async function openTab(sendToBrowser, origin) {
     run,
     resize,
     visit: path => send("Page.navigate", { url: origin + path }),
+    async setTheme(name) {
+      const { scheme, forcedColors, darkensSites = false } = themes[name]
+      const features = [
+        { name: "prefers-color-scheme", value: scheme },
+        { name: "forced-colors", value: forcedColors },
+      ]
+      await send("Emulation.setEmulatedMedia", { features })
+      await send("Emulation.setAutoDarkModeOverride", { enabled: darkensSites })
+
+      // A color that's on its way to the new one goes straight there.
+      await run(() => document.getAnimations().forEach(animation => animation.cancel()))
+    },
     // A PNG, in base64.
     photograph: async clip => (await send("Page.captureScreenshot", { clip })).data,
     // The red, green, blue and opacity of each of its pixels.
-    async pixelsOf(png) {
-      const bytes = Buffer.from(await run(decode, png), "base64")
-      const pixels = []
-      for (let i = 0; i < bytes.length; i += 4) {
-        pixels.push([bytes[i], bytes[i + 1], bytes[i + 2], bytes[i + 3]])
-      }
-      return pixels
-    },
+    pixelsOf: async png => toPixels((await run(decode, png))[0]),
+    // The same, for each of several boxes in it.
+    partsOf: async (png, boxes) => (await run(decode, png, boxes)).map(toPixels),
   }
 }
 
-async function decode(png) {
+function toPixels(base64) {
+  const bytes = Buffer.from(base64, "base64")
+  const pixels = []
+  for (let i = 0; i < bytes.length; i += 4) {
+    pixels.push([bytes[i], bytes[i + 1], bytes[i + 2], bytes[i + 3]])
+  }
+  return pixels
+}
+
+async function decode(png, boxes) {
   const bytes = Uint8Array.from(atob(png), char => char.charCodeAt(0))
   const image = await createImageBitmap(new Blob([bytes]))
   const canvas = new OffscreenCanvas(image.width, image.height).getContext("2d")
   canvas.drawImage(image, 0, 0)
-  const { data } = canvas.getImageData(0, 0, image.width, image.height)
-  let text = ""
-  for (let i = 0; i < data.length; i += 8192) {
-    text += String.fromCharCode.apply(null, data.subarray(i, i + 8192))
-  }
-  return btoa(text)
+  return (boxes ?? [image]).map(({ x = 0, y = 0, width, height }) => {
+    const { data } = canvas.getImageData(x, y, width, height)
+    let text = ""
+    for (let i = 0; i < data.length; i += 8192) {
+      text += String.fromCharCode.apply(null, data.subarray(i, i + 8192))
+    }
+    return btoa(text)
+  })
 }
 
 export async function withTab(site, steps) {

@@ -58,3 +58,65 @@ export async function skipTo(tab, country, today, past = []) {
     dispatchEvent(new StorageEvent("storage", change))
   }, JSON.stringify({ tours: [{ country, past, today }] }))
 }
+
+export async function visit(tab, country) {
+  await tab.visit(`/?country=${country}`)
+  await tab.run(settle, ".atlas", "Atlas of")
+}
+
+// The pixels in each box of the window. They're at twice the size, where a letter has solid strokes.
+export async function closeUps(tab, boxes) {
+  const view = await tab.run(() => ({ x: scrollX, y: scrollY, width: innerWidth, height: innerHeight }))
+  const doubled = boxes.map(({ x, y, width, height }) => (
+    { x: Math.round(2 * x), y: Math.round(2 * y), width: 2 * width, height: 2 * height }
+  ))
+  return tab.partsOf(await tab.photograph({ ...view, scale: 2 }), doubled)
+}
+
+// Luminance and contrast are as WCAG has them, and so is the least that words need.
+const leastContrast = 4.5
+
+function luminance(pixel) {
+  const [red, green, blue] = pixel.map(it => it / 255)
+    .map(it => it <= 0.04045 ? it / 12.92 : ((it + 0.055) / 1.055) ** 2.4)
+  return 0.2126 * red + 0.7152 * green + 0.0722 * blue
+}
+
+const contrast = (a, b) => (Math.max(a, b) + 0.05) / (Math.min(a, b) + 0.05)
+
+// The ground is the commonest shade, and the ink has to cover at least a fiftieth of the box.
+function contrastOfInk(pixels) {
+  const shades = pixels.map(luminance)
+  const [[ground]] = [...Map.groupBy(shades, it => it).values()].sort((a, b) => b.length - a.length)
+  const contrasts = shades.map(shade => contrast(shade, ground)).sort((a, b) => b - a)
+  return contrasts[Math.floor(contrasts.length / 50)]
+}
+
+// Each line of words that shows in these elements, and each of the legend's symbols. Lettering in
+// a drawing is left out. This runs in the page.
+function writingIn(selector) {
+  const lines = []
+  for (const element of document.querySelectorAll(`${selector}, ${selector} *`)) {
+    if (element.matches(".caption svg")) {
+      lines.push({ words: "a symbol", ...element.getBoundingClientRect().toJSON() })
+    }
+    if (element.closest("svg, .sr-only") || !element.checkVisibility({ visibilityProperty: true })) continue
+    for (const text of [...element.childNodes].filter(it => it instanceof Text && it.data.trim())) {
+      const range = new Range()
+      range.selectNode(text)
+      for (const box of range.getClientRects()) lines.push({ words: text.data.trim(), ...box.toJSON() })
+    }
+  }
+  return lines.filter(line => line.width > 4)
+}
+
+export async function expectReadable(tab, selector, where) {
+  const lines = await tab.run(writingIn, selector)
+  if (lines.length === 0) fail(`Nothing is written in ${selector} ${where}.`)
+  for (const [i, pixels] of (await closeUps(tab, lines)).entries()) {
+    const ratio = contrastOfInk(pixels)
+    if (ratio < leastContrast) {
+      fail(`"${lines[i].words}" has a contrast of only ${ratio.toFixed(1)} ${where}.`)
+    }
+  }
+}
