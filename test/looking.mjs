@@ -64,6 +64,23 @@ export async function visit(tab, country) {
   await tab.run(settle, ".atlas", "Atlas of")
 }
 
+export async function press(tab, selector, text = "") {
+  await tab.run(settle, `body:has(${selector})`, text)
+  await tab.run((selector, text) => {
+    const target = [...document.querySelectorAll(selector)].find(it => it.textContent.includes(text))
+    target.dispatchEvent(new MouseEvent("click", { bubbles: true }))
+  }, selector, text)
+}
+
+export async function openTheTour(tab) {
+  const guessed = { pin: { column: 4, row: 3 }, is_over: true }
+  await visit(tab, 4242)
+  await skipTo(tab, 4242, guessed, Array(4).fill(guessed))
+  await tab.run(settle, ".progress", "Morning 5")
+  await press(tab, ".atlas .primary:enabled", "See the tour")
+  await tab.run(settle, "dialog", "Five mornings")
+}
+
 // The pixels in each box of the window. They're at twice the size, where a letter has solid strokes.
 export async function closeUps(tab, boxes) {
   const view = await tab.run(() => ({ x: scrollX, y: scrollY, width: innerWidth, height: innerHeight }))

@@ -1,11 +1,16 @@
 #!/usr/bin/env node
-// A browser's theme can repaint a page, so this checks that the pictures can still be seen.
+// A browser's theme can repaint a page, but the pictures are the clues. So this checks that under
+// each theme they look as usual, which is what pictures.mjs approves.
 //
 //     stet build && SITE=site/tmp/site test/themes.mjs
 import { withTab } from "./chromium.mjs"
 import {
-  closeUps, colorsDiffer, expectReadable, fail, leastInView, settle, shareInView, skipTo, visit,
+  closeUps, colorsDiffer, countries, difference, expectReadable, fail, leastInView, openTheTour,
+  percent, press, settle, shareInView, skipTo, visit,
 } from "./looking.mjs"
+
+const otherThemes = ["dark high-contrast", "light high-contrast", "automatic dark"]
+const mostThatChanges = 0.02  // A share of a picture's pixels.
 
 async function expectOnTheRoad(tab, drawing, where) {
   const inView = await shareInView(tab, `.here ${drawing}`)
@@ -43,8 +48,93 @@ async function playFirstMorning(tab, theme) {
   await expectOnTheRoad(tab, ".house", `in the review, ${where}`)
 }
 
+// Every drawing but an icon counts, and so do the legend's tints. Words and buttons take the theme's
+// colors, so those that lie on a picture are hidden. This runs in the page.
+function picturesIn(selector) {
+  const covers = ".walk, .hurry, .chronicle"
+  for (const it of document.querySelectorAll(covers)) it.style.visibility = "hidden"
+
+  const drawings = "svg:not([viewBox='0 0 24 24'], .zoomable-buttons *, .picture *, .caption *)"
+  const pictures = document.querySelectorAll(`${selector} :is(.picture, .caption, ${drawings})`)
+  return [...pictures].map(it => {
+    const { x, y, width, height } = it.getBoundingClientRect()
+    const name = it.closest("[class]").classList[0]
+
+    // The rim blends with whatever is round it.
+    return { name, x: x + 2, y: y + 2, width: width - 4, height: height - 4 }
+  })
+}
+
+// The road alone is large enough to compare at a fraction of its size.
+async function photographPictures(tab, theme, selector) {
+  await tab.setTheme(theme)
+  const boxes = await tab.run(picturesIn, selector)
+  const pictures = selector === ".road"
+    ? [await tab.pixelsOf(await tab.photograph({ ...boxes[0], scale: 1 / 4 }))]
+    : await tab.partsOf(await tab.photograph(), boxes)
+  return { boxes, pictures }
+}
+
+async function expectAsUsual(tab, selector, where) {
+  const usual = await photographPictures(tab, "usual", selector)
+  if (usual.boxes.length === 0) fail(`There's no picture in ${where}.`)
+  for (const theme of otherThemes) {
+    const { boxes, pictures } = await photographPictures(tab, theme, selector)
+    for (const [i, { name }] of boxes.entries()) {
+      const change = difference(pictures[i], usual.pictures[i])
+      if (change > mostThatChanges) {
+        fail(`The ${theme} theme changes ${percent(change)} of a .${name} in ${where}.`)
+      }
+    }
+  }
+}
+
+async function walk(tab, country, moves) {
+  await skipTo(tab, country, { moves })
+  await tab.run(settle, ".daylight", moves.length < 12 ? `${12 - moves.length} miles` : "Too dark")
+}
+
+// There are 24 customs, and four kinds of border on each of four sides.
+async function compareEveryClue(tab) {
+  const seen = new Set()
+  for (const country of countries) {
+    await visit(tab, country)
+    for (const way of ["north", "east", "south", "west"]) {
+      for (const moves of [[], [way], [way, way]]) {
+        await walk(tab, country, moves)
+        const inView = await tab.run(() => document.querySelector(".picture").ariaLabel)
+        const labels = inView.replace("In view: ", "").split(", ")
+        if (labels.every(label => seen.has(label))) continue
+        labels.forEach(label => seen.add(label))
+        await expectAsUsual(tab, ".road", `the scene with ${labels.join(", ")}`)
+      }
+    }
+  }
+  if (seen.size !== 40) fail(`Saw ${seen.size} of 40 clues.`)
+}
+
+// The light changes through the day, and by dusk she has sketches of every kind.
+async function compareAWholeDay(tab) {
+  const moves = Array(12).fill("east")
+  await visit(tab, 4242)
+  for (const miles of [4, 8, 10, 12]) {
+    await walk(tab, 4242, moves.slice(0, miles))
+    await expectAsUsual(tab, ".road", `mile ${miles}`)
+  }
+
+  await tab.resize(1280, 1200)
+  await expectAsUsual(tab, "main", "the evening")
+  await skipTo(tab, 4242, { moves, pin: { column: 4, row: 3 }, is_over: true })
+  await press(tab, ".clue", "3. Hedgerows")
+  await expectAsUsual(tab, "main", "the review")
+  await openTheTour(tab)
+  await expectAsUsual(tab, "dialog", "the tour")
+}
+
 await withTab(process.env.SITE, async tab => {
   for (const theme of ["usual", "dark high-contrast", "automatic dark"]) {
     await playFirstMorning(tab, theme)
   }
+  await compareEveryClue(tab)
+  await compareAWholeDay(tab)
 })
