@@ -9,12 +9,14 @@ import { extname, join } from "node:path"
 const timeLimit = 300_000
 const contentTypes = { ".html": "text/html", ".js": "text/javascript", ".css": "text/css" }
 
-// Forced colors are what a high-contrast theme turns on.
+// Forced colors are what a high-contrast theme turns on. A page can opt out of the automatic dark
+// theme, except on a device whose own scheme is light.
 const themes = {
   "usual": { scheme: "light", forcedColors: "none" },
   "dark high-contrast": { scheme: "dark", forcedColors: "active" },
   "light high-contrast": { scheme: "light", forcedColors: "active" },
   "automatic dark": { scheme: "dark", forcedColors: "none", darkensSites: true },
+  "automatic dark-on-light": { scheme: "light", forcedColors: "none", darkensSites: true },
 }
 
 async function serve(site) {
@@ -86,7 +88,8 @@ async function openTab(sendToBrowser, origin) {
       await run(() => document.getAnimations().forEach(animation => animation.cancel()))
     },
     // A PNG, in base64.
-    photograph: async clip => (await send("Page.captureScreenshot", { clip })).data,
+    photograph: async clip =>
+      (await send("Page.captureScreenshot", { clip, optimizeForSpeed: true })).data,
     // The red, green, blue and opacity of each of its pixels.
     pixelsOf: async png => toPixels((await run(decode, png))[0]),
     // The same, for each of several boxes in it.

@@ -9,7 +9,8 @@ import {
   percent, press, settle, shareInView, skipTo, visit,
 } from "./looking.mjs"
 
-const otherThemes = ["dark high-contrast", "light high-contrast", "automatic dark"]
+const darkThemes = ["dark high-contrast", "automatic dark", "automatic dark-on-light"]
+const otherThemes = [...darkThemes, "light high-contrast"]
 const mostThatChanges = 0.02  // A share of a picture's pixels.
 
 async function expectOnTheRoad(tab, drawing, where) {
@@ -75,10 +76,10 @@ async function photographPictures(tab, theme, selector) {
   return { boxes, pictures }
 }
 
-async function expectAsUsual(tab, selector, where) {
+async function expectAsUsual(tab, selector, where, themes = otherThemes) {
   const usual = await photographPictures(tab, "usual", selector)
   if (usual.boxes.length === 0) fail(`There's no picture in ${where}.`)
-  for (const theme of otherThemes) {
+  for (const theme of themes) {
     const { boxes, pictures } = await photographPictures(tab, theme, selector)
     for (const [i, { name }] of boxes.entries()) {
       const change = difference(pictures[i], usual.pictures[i])
@@ -127,14 +128,18 @@ async function compareAWholeDay(tab) {
   await skipTo(tab, 4242, { moves, pin: { column: 4, row: 3 }, is_over: true })
   await press(tab, ".clue", "3. Hedgerows")
   await expectAsUsual(tab, "main", "the review")
+
+  // This theme takes a small enough drawing for an icon, and inverts it.
+  await tab.resize(320, 2600)
+  await expectAsUsual(tab, "main", "the review on a phone", ["automatic dark-on-light"])
+
+  await tab.resize(1280, 800)
   await openTheTour(tab)
   await expectAsUsual(tab, "dialog", "the tour")
 }
 
 await withTab(process.env.SITE, async tab => {
-  for (const theme of ["usual", "dark high-contrast", "automatic dark"]) {
-    await playFirstMorning(tab, theme)
-  }
+  for (const theme of darkThemes) await playFirstMorning(tab, theme)
   await compareEveryClue(tab)
   await compareAWholeDay(tab)
 })
