@@ -28,8 +28,11 @@ h2 { margin: 0; font-size: 1.2rem; font-style: italic; font-weight: 600 }
 
 .sheet { padding: 0.7rem 0.9rem; border-radius: 6px; background: var(--paper); box-shadow: 0 4px 16px #0005 }
 .sketch { display: block; width: 100%; height: var(--sketch-height, 3.9rem) }
-.vignette { border-radius: 2px; background: #d9eaf0 }
+.vignette { border-radius: 2px }
 .tally { min-height: 2.4rem; margin: 0 7.2rem 0 0; font-size: 0.95rem; line-height: 1.25 }
+
+/* Chromium's automatic dark theme leaves an `only light` page alone, unless the device is light. */
+.desk { color-scheme: only light }
 
 /* The width follows the window's height, so that the road and the whole atlas show at once. */
 .desk { max-width: clamp(64rem, 270dvh - 51rem, 110rem); margin: 0 auto; padding: 0 1rem 1rem; background: none; color: var(--ink) }

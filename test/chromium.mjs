@@ -83,9 +83,7 @@ async function openTab(sendToBrowser, origin) {
       ]
       await send("Emulation.setEmulatedMedia", { features })
       await send("Emulation.setAutoDarkModeOverride", { enabled: darkensSites })
-
-      // A color that's on its way to the new one goes straight there.
-      await run(() => document.getAnimations().forEach(animation => animation.cancel()))
+      await run(redraw)
     },
     // A PNG, in base64.
     photograph: async clip =>
@@ -95,6 +93,14 @@ async function openTab(sendToBrowser, origin) {
     // The same, for each of several boxes in it.
     partsOf: async (png, boxes) => (await run(decode, png, boxes)).map(toPixels),
   }
+}
+
+// Chromium would keep the tiles of a pattern as it drew them under the last theme.
+function redraw() {
+  document.body.style.display = "none"
+  document.body.getBoundingClientRect()
+  document.body.style.display = ""
+  for (const animation of document.getAnimations()) animation.cancel()
 }
 
 function toPixels(base64) {

@@ -49,11 +49,13 @@ async function playFirstMorning(tab, theme) {
   await expectOnTheRoad(tab, ".house", `in the review, ${where}`)
 }
 
-// Every drawing but an icon counts, and so do the legend's tints. Words and buttons take the theme's
+// Every drawing but an icon counts, and so do the legend's tints. Controls take the theme's
 // colors, so those that lie on a picture are hidden. This runs in the page.
 function picturesIn(selector) {
-  const covers = ".walk, .hurry, .chronicle"
-  for (const it of document.querySelectorAll(covers)) it.style.visibility = "hidden"
+  const sheet = new CSSStyleSheet()
+  sheet.insertRule(".walk, .hurry, .chronicle, button::before { visibility: hidden !important }")
+  sheet.insertRule(".postcards div { rotate: none !important }")
+  document.adoptedStyleSheets = [sheet]
 
   const drawings = "svg:not([viewBox='0 0 24 24'], .zoomable-buttons *, .picture *, .caption *)"
   const pictures = document.querySelectorAll(`${selector} :is(.picture, .caption, ${drawings})`)

@@ -11,6 +11,6 @@ hgroup { text-align: center }
 h2 { color: var(--red-ink); font-size: 2rem }
 .total { color: var(--ink); font-size: 1.2rem }
 .postcards { display: flex; margin: 1.2rem 0 }
-.postcards div { flex: 1; display: grid; border: 4px solid #fff; background: #d9eaf0; box-shadow: 0 1px 5px #0005; rotate: -3deg }
+.postcards div { flex: 1; display: grid; border: 4px solid #fff; box-shadow: 0 1px 5px #0005; rotate: -3deg }
 .postcards div:nth-child(even) { rotate: 4deg }
 footer { display: flex; flex-wrap: wrap; justify-content: end; gap: 0.5rem; margin-top: 1rem }

@@ -1,5 +1,6 @@
 // Her notebook, which fills as things come into view.
 import ./atlas/atlas
+import ./backdrop { Backdrop }
 import ./drawing { Point, line_through, point }
 import ./game
 import ./rules/clues { Clue, noted }
@@ -104,6 +105,7 @@ view RouteSketch() {
       viewBox="{@middle.x - @reach} {@middle.y - @reach} {2.0 * @reach} {2.0 * @reach}"
       aria-hidden="true"
     >
+      <Backdrop color="var(--paper)"/>
       for offset in Set.of(game.scenes.map(scene => scene.spot.offset)) key whereabouts(offset) {
         <rect
           class.abroad={offset.distance() > 0}

@@ -2,7 +2,8 @@
 .frame { position: relative }
 .picture { position: relative; aspect-ratio: 960 / 520; overflow: hidden; border-radius: 3px; isolation: isolate }
 .layer { position: absolute; inset: 0 }
-.cast { mix-blend-mode: multiply; transition: background-color var(--step-time) }
+.cast { mix-blend-mode: multiply }
+.picture :global(.backdrop) { transition: fill var(--step-time) }
 .eyelids { border-radius: 50%; box-shadow: 0 0 0 50rem #1d2024, inset 0 0 3rem 1rem #1d2024; opacity: 0; animation: wake 1.3s ease-in }
 
 /* East or west, one scene slides out as the next slides in. North or south, they zoom and fade. */

@@ -1,10 +1,12 @@
 // The view of the road, and the buttons for walking along it.
 import icons { Icon }
+import ./backdrop { Backdrop }
 import ./game
 import ./rules/day { daylight }
 import ./rules/grid { Bearing }
 import ./scenery/landscape { Landscape }
 import ./scenery/sky { Sky, light_after }
+import ./scenery/staging { height, width }
 import ./scenery/traveler { Traveler }
 import ./wording { narration, sight_label, time_after }
 
@@ -46,12 +48,14 @@ view Picture(mile: Size) {
     for i, scene in game.scenes key i {
       if i == mile or (i == @set_off_at and game.step.running) {
         <div class="layer scene" class.here={i == mile} class.behind={i < mile}>
-          <Landscape scene={scene} seed={game.scenery_seed(game.morning)}/>
+          <Landscape scene={scene} seed={game.scenery_seed(game.morning)}></Landscape>
         </div>
       }
     }
     <div class="layer"><Traveler facing={@heading} is_walking={game.step.running}/></div>
-    <div class="layer cast" style.background-color={@light.cast}></div>
+    <svg class="layer cast" viewBox="0 0 {width} {height}" aria-hidden="true">
+      <Backdrop color={@light.cast}/>
+    </svg>
     <div class="layer eyelids" key={game.scenery_seed(game.morning)}></div>
   </div>
 }

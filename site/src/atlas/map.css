@@ -1,4 +1,4 @@
-.map { display: block; width: 100%; background: var(--sea); user-select: none }
+.map { display: block; width: 100%; user-select: none }
 path { stroke-linejoin: round; stroke-linecap: round }
 text { text-anchor: middle; fill: var(--ink) }
 .overprint { pointer-events: none }

@@ -1,4 +1,5 @@
 // The map in the atlas.
+import ../backdrop { Backdrop }
 import ../drawing { moved_to }
 import ../game
 import ../rules/customs { Topic }
@@ -43,6 +44,7 @@ pub view CountryMap(topic: Topic, possible: [Cell], on.choose: Cell, children: v
 
 view Sea() {
   <g aria-hidden="true">
+    <Backdrop color="var(--sea)"/>
     // Strokes of two colors, each narrower than the last, leave thin ripples along the coast.
     for reach in [44, 26, 12] {
       <path class="ripple" d={game.chart.coast} stroke-width={reach}/>

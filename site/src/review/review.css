@@ -12,7 +12,7 @@ p { margin-block: 0 }
 .clue:hover { border-color: var(--red-ink) }
 .clue[aria-pressed="true"] { border-color: var(--red-ink); box-shadow: 0 0 0 1.5px var(--red-ink) }
 small { color: var(--faded-ink); font-size: 0.75rem; font-style: italic }
-.bar { width: 100%; height: auto; background: #eee5cf }
+.bar { width: 100%; height: auto }
 .before { fill: #e0a08f }
 .after { fill: var(--cloth) }
 

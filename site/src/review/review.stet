@@ -1,4 +1,5 @@
 // After the guess: how each thing that she saw narrowed the map.
+import ../backdrop { Backdrop }
 import ../game
 import ../ledger
 import ../rules/clues { Deduction }
@@ -49,6 +50,7 @@ view ClueCard(index: Size, deduction: Deduction) {
     <span class="what"><Unbroken text="{index + 1}. {sight_label(@clue.sight)}"/></span>
     <small>{whereabouts(@clue.offset)}</small>
     <svg class="bar" viewBox="0 0 {@all} 3" aria-hidden="true">
+      <Backdrop color="#eee5cf"/>
       <rect class="before" width={@before} height="3"/>
       <rect class="after" width={@after} height="3"/>
     </svg>

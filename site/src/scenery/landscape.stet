@@ -1,4 +1,4 @@
-// The picture of one scene, without its sky.
+// The picture of one scene. Its children are drawn behind it, where the sky would be.
 import ../drawing { moved_to }
 import ../rules/scenes { Scene }
 import ./borders { Borderland }
@@ -9,11 +9,12 @@ import ./rows { CropRow, FenceRow, tile_width }
 import ./sketch { VillageSign }
 import ./staging { Prop, height, props_for, width }
 
-pub view Landscape(scene: Scene, seed: Int) {
+pub view Landscape(scene: Scene, seed: Int, children: view()) {
   live variety = seed + scene.spot.miles().0 * 3 + scene.spot.miles().1 * 11
   live props = props_for(scene, seed)
 
   <svg viewBox="0 0 {width} {height}" aria-hidden="true">
+    children()
     if scene.sights is [:border(side, border)] {
       <Borderland side={side} border={border} variety={@variety}>
         for i, prop in @props key i { <Standing prop={prop}/> }

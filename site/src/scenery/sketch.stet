@@ -1,5 +1,6 @@
 // Small pictures for the atlas and the notebook. They use the scenery's own drawings, so a thing
 // looks the same in all three.
+import ../backdrop { Backdrop }
 import ../rules/customs { Custom }
 import ../rules/scenes { Sight }
 import ./borders { Borderland }
@@ -26,6 +27,7 @@ pub view VillageSign(name: Str) {
 pub view Sketch(sight: Sight, village_stem: Str = "…") {
   match sight {
     :custom(custom) => <svg class="sketch" viewBox="-100 -124 200 130" aria-hidden="true">
+      <Backdrop color="#fffcf2"/>
       <Specimen custom={custom} village_stem={village_stem}/>
     </svg>
     :border(side, border) => <svg
@@ -34,6 +36,7 @@ pub view Sketch(sight: Sight, village_stem: Str = "…") {
       preserveAspectRatio="xMidYMid slice"
       aria-hidden="true"
     >
+      <Backdrop color="#d9eaf0"/>
       <Borderland side={side} border={border} variety={0}></Borderland>
     </svg>
   }

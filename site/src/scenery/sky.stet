@@ -1,4 +1,5 @@
 // The sky, and the light that it casts, from dawn to dusk.
+import ../backdrop { Backdrop }
 import ../rules/day { daylight }
 import ./staging { height, width }
 
@@ -29,8 +30,9 @@ pub view Sky(miles: Int) {
   <svg viewBox="0 0 {width} {height}" aria-hidden="true">
     <linearGradient id="sky" x2="0" y2="1">
       <stop style.stop-color={@light.zenith}/>
-      <stop offset="0.85" style.stop-color={@light.horizon}/>
+      <stop offset="0.85" style.stop-color={@light.zenith} stop-opacity="0"/>
     </linearGradient>
+    <Backdrop color={@light.horizon}/>
     <rect width={width} height="280" fill="url(#sky)"/>
     <g
       class="sun"
