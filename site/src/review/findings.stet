@@ -40,6 +40,17 @@ pub fn shortest_way(telling_walk: [Bearing]) -> Text {
   "It can be settled in {telling_walk.size.with_noun("mile", "miles")}: {directions}."
 }
 
+// This follows `shortest_way`, and doesn't say what was there.
+pub fn never_saw(miles: [Int]) -> Text? {
+  last = try miles.last()
+  if miles.size == 1 {
+    return "She hurried past mile {last} of that walk, and never saw it."
+  }
+
+  others = miles[..miles.size - 1].map(mile => "{mile}").join(", ")
+  "She hurried past miles {others} and {last} of that walk, and never saw them."
+}
+
 pub fn comment_on(ticked: Sight, marking: Marking) -> Text {
   match marking {
     :right => "{sight_label(ticked)}, right."

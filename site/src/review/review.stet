@@ -6,11 +6,13 @@ import ../rules/clues { Deduction }
 import ../scenery/sketch { Sketch }
 import ../unbroken { Unbroken }
 import ../wording { sight_label, whereabouts }
-import ./findings { blame, effect_of_clue, judgment, seen_enough, shortest_way }
+import ./findings { blame, effect_of_clue, judgment, never_saw, seen_enough, shortest_way }
 import ./replay
 import ./ticks { MarkedTicks }
 
 pub view Review() {
+  live missed = game.day.missed_miles(game.start.telling_walk, game.country, game.start.home)
+
   <section class="review sheet" aria-label="Review">
     <h2>"How each clue narrowed the map"</h2>
     // These come before the cards, which can run far down the page.
@@ -21,6 +23,7 @@ pub view Review() {
           "{seen_enough(game.first_seen(replay.deductions[index].clue))} "
         }
         {shortest_way(game.start.telling_walk)}
+        if never_saw(@missed) is some(words) { " {words}" }
       </p>
     }
     if blame(game.day, game.country, game.start.home) is some(words) {

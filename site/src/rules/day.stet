@@ -4,8 +4,8 @@ import ./clues { Clue, candidates }
 import ./customs { Custom }
 import ./grid { Bearing, Cell, Offset }
 import ./records { Country }
-import ./roads { is_crossroads_or_border, keeps_to_roads, position_after, runs_two_miles }
-import ./scenes { Scene, agrees_with_atlas, could_see, walk }
+import ./roads { is_crossroads_or_border, keeps_to_roads, position, position_after, runs_two_miles }
+import ./scenes { Scene, Spot, agrees_with_atlas, could_see, walk }
 import ./starts { short_walk }
 
 pub const daylight = 12  // A mile takes an hour, since she stops to sketch.
@@ -75,6 +75,55 @@ pub fn Day.scenes(self, country: Country, home: Cell) -> List<Scene> {
   }
 
   scenes
+}
+
+fn Day.has_missed(self, spot: Spot, country: Country, home: Cell) -> Bool {
+  spec walked = walk(country, home, @moves)
+
+  // She came to that place, going either way, and was hurrying past it every time.
+  claim result
+    == ((any scene in walked { position(scene.spot) == position(spot) })
+      and every mile in 0..walked.size {
+        if position(walked[mile].spot) == position(spot) { @hurried_past.has(mile) }
+      })
+
+  var has_passed = false
+  for mile, scene in walk(country, home, @moves) {
+    invariant has_passed == any seen in walked[..mile] { position(seen.spot) == position(spot) }
+    invariant every earlier in 0..mile {
+      if position(walked[earlier].spot) == position(spot) { @hurried_past.has(earlier) }
+    }
+
+    if scene.spot.miles() != spot.miles() { continue }
+    if not @hurried_past.has(mile) { return false }
+    has_passed = true
+  }
+
+  has_passed
+}
+
+// The miles of another walk whose places she hurried past, and never stopped at.
+pub fn Day.missed_miles(self, other: [Bearing], country: Country, home: Cell) -> List<Int> {
+  spec along = walk(country, home, other)
+  claim every mile: Int {
+    result.has(mile) == (0 <= mile < along.size and @has_missed(along[mile].spot, country, home))
+  }
+
+  claim every i in 1..result.size { result[i - 1] < result[i] }
+
+  // She's never told that she didn't see a place that she sketched.
+  claim every mile in result {
+    every scene in @scenes(country, home) {
+      scene.sights.is_empty() or scene.spot != along[mile].spot
+    }
+  }
+
+  var missed = List<Int>()
+  for mile, scene in walk(country, home, other) {
+    if @has_missed(scene.spot, country, home) { missed.push(mile) }
+  }
+
+  missed
 }
 
 // Crossroads and borders are two miles apart, so every odd mile is on a lane between them.

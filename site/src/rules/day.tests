@@ -55,6 +55,17 @@ test "she doesn't sketch a field that she hurries past, until she stops there" {
   expect sketches_in_arn([:step(:east), :step(:east), :hurry(:west)]) == [roof, wheat, river]
 }
 
+fn missed_going_east(acts: [Act]) -> List<Int> {
+  day_in_arn(acts).missed_miles([:east, :east, :east], tiny_country(), arn)
+}
+
+test "a mile is missed if she hurried past it either way, and didn't stop before or after" {
+  expect missed_going_east([]) == [] and missed_going_east([:hurry(:south)]) == []
+  expect missed_going_east([:hurry(:east), :hurry(:east), :hurry(:west)]) == [1, 3]
+  expect missed_going_east([:hurry(:east), :step(:west)]) == []
+  expect missed_going_east([:step(:east), :step(:east), :hurry(:west), :hurry(:east)]) == []
+}
+
 test "hurrying is walking until she's off the lane, and seeing only where she stops" (
   presses: List<(Bearing, Bool)>,
 ) {
