@@ -4,7 +4,8 @@
 //     stet build && SITE=site/tmp/site test/contrast.mjs
 import { withTab } from "./chromium.mjs"
 import {
-  closeUps, colorsDiffer, expectReadable, fail, press, settle, skipTo, visit,
+  closeUps, colorsDiffer, difference, expectReadable, fail, openTheTour, percent, press, settle,
+  skipTo, visit,
 } from "./looking.mjs"
 
 // The color at one place in each element, which is given in shares of its width and height.
@@ -39,9 +40,71 @@ async function playFirstMorning(tab, where) {
   if (picked.join() !== "3") fail(`The cards that look picked are [${picked}] ${where}.`)
 }
 
+// Whatever is picked, ticked or spent. These two run in the page.
+function findMarks() {
+  const states = "[aria-pressed=true], [aria-selected=true], :checked, i.lit, .progress i:is(.found, .next-door, .lost)"
+  window.marks = [...document.querySelectorAll(states)].map(it => [it, it.className])
+  return marks.map(([it]) => ({ name: it.textContent || it.className, ...it.getBoundingClientRect().toJSON() }))
+}
+
+function toggleMarks(isOn) {
+  for (const [it, className] of marks) {
+    if (it.matches("input")) it.checked = isOn
+    else if (it.matches("i")) it.className = isOn ? className : ""
+    else it[it.ariaPressed ? "ariaPressed" : "ariaSelected"] = isOn
+  }
+  for (const animation of document.getAnimations()) animation.cancel()
+}
+
+const leastThatAMarkChanges = 0.1  // A share of the pixels in its box.
+
+async function expectPlainMarks(tab, where) {
+  const marks = await tab.run(findMarks)
+  const marked = await closeUps(tab, marks)
+  await tab.run(toggleMarks, false)
+  const unmarked = await closeUps(tab, marks)
+  await tab.run(toggleMarks, true)
+  for (const [i, { name }] of marks.entries()) {
+    const change = difference(marked[i], unmarked[i])
+    if (change < leastThatAMarkChanges) fail(`Marking "${name}" changes only ${percent(change)} of it ${where}.`)
+  }
+}
+
+// The earlier mornings were found, next door and lost, and this one has a mistaken tick.
+async function lookAtEveryScreen(tab, where) {
+  const past = [[2, 1], [0, 1], [0, 1]].map(([column, row]) => ({ pin: { column, row }, is_over: true }))
+  await visit(tab, 4242)
+  await skipTo(tab, 4242, { moves: ["east", "east", "east"] }, past)
+  await tab.run(settle, ".progress", "Morning 4 of 5 · 125 points")
+  await press(tab, ".hurry input")
+  await press(tab, ".note[aria-pressed]")
+  await press(tab, "[role=tab]", "Roofs")
+  await press(tab, ".entry", "Bell gables")
+  await tab.run(settle, ".note .tick", "Bell gables")
+  await expectReadable(tab, ".desk", `on the road, ${where}`)
+  await expectPlainMarks(tab, `on the road, ${where}`)
+
+  await press(tab, ".district", "Alwen")
+  await press(tab, ".declare", "She woke in Alwen")
+  await press(tab, ".clue", "1. ")
+  await tab.run(settle, ".atlas:has(.primary:enabled)", "Next morning")
+  await expectReadable(tab, ".desk", `in the review, ${where}`)
+  await expectPlainMarks(tab, `in the review, ${where}`)
+
+  await press(tab, ".errands button", "How to play")
+  await tab.run(settle, "dialog", "How to play")
+  await expectReadable(tab, "dialog", `in the help, ${where}`)
+  await openTheTour(tab)
+  await expectReadable(tab, "dialog", `in the tour, ${where}`)
+}
+
 await withTab(process.env.SITE, async tab => {
   for (const theme of ["light high-contrast", "dark high-contrast"]) {
     await tab.setTheme(theme)
+    await tab.resize(1280, 1000)
     await playFirstMorning(tab, `under the ${theme} theme`)
+    await lookAtEveryScreen(tab, `under the ${theme} theme`)
+    await tab.resize(390, 1800)
+    await lookAtEveryScreen(tab, `on a phone, under the ${theme} theme`)
   }
 })
