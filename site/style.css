@@ -44,6 +44,15 @@ h2 { margin: 0; font-size: 1.2rem; font-style: italic; font-weight: 600 }
 main { display: grid; grid-template-columns: minmax(0, 55fr) minmax(0, 45fr); gap: 1rem; }
 .outdoors { display: grid; grid-template-columns: minmax(0, 1fr); grid-template-rows: auto 1fr; gap: 1rem }
 
+/* A high-contrast theme has its own colors for what's picked or disabled, which outrank the page's. */
+@media (forced-colors: active) {
+  :disabled, :has(> [role="switch"]:disabled) { color: GrayText !important; opacity: 1 !important }
+  [aria-pressed="true"] { border-color: Highlight !important; background: Highlight !important }
+  [aria-pressed="true"], [aria-pressed="true"] small { color: HighlightText !important }
+  .plain[aria-pressed="true"] { box-shadow: 0 0 0 3px Highlight !important }
+  :focus-visible { outline-color: CanvasText }
+}
+
 @media (max-width: 56rem) {
   .desk { padding: 0 0.5rem 1rem }
   main { grid-template-columns: minmax(0, 1fr) }

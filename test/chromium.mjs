@@ -74,6 +74,7 @@ async function openTab(sendToBrowser, origin) {
   return {
     run,
     resize,
+    redraw: () => run(redraw),
     visit: path => send("Page.navigate", { url: origin + path }),
     async setTheme(name) {
       const { scheme, forcedColors, darkensSites = false } = themes[name]

@@ -44,7 +44,12 @@ async function playFirstMorning(tab, where) {
 function findMarks() {
   const states = "[aria-pressed=true], [aria-selected=true], :checked, i.lit, .progress i:is(.found, .next-door, .lost)"
   window.marks = [...document.querySelectorAll(states)].map(it => [it, it.className])
-  return marks.map(([it]) => ({ name: it.textContent || it.className, ...it.getBoundingClientRect().toJSON() }))
+  return marks.map(([it]) => {
+    const { x, y, width, height } = it.getBoundingClientRect()
+    const ring = it.matches("button") ? 3 : 0
+    const name = it.textContent || it.className
+    return { name, x: x - ring, y: y - ring, width: width + 2 * ring, height: height + 2 * ring }
+  })
 }
 
 function toggleMarks(isOn) {
@@ -70,6 +75,18 @@ async function expectPlainMarks(tab, where) {
   }
 }
 
+// Chromium repaints a button only if the page's own style for it changes, and not just the theme's.
+async function expectFreshButtons(tab, where) {
+  const buttons = await tab.run(() => [...document.querySelectorAll("button")].map(
+    it => ({ name: it.textContent, ...it.getBoundingClientRect().toJSON() }),
+  ))
+  const shown = await closeUps(tab, buttons)
+  await tab.redraw()
+  for (const [i, fresh] of (await closeUps(tab, buttons)).entries()) {
+    if (difference(shown[i], fresh) > 0.02) fail(`"${buttons[i].name}" has its old colors ${where}.`)
+  }
+}
+
 // The earlier mornings were found, next door and lost, and this one has a mistaken tick.
 async function lookAtEveryScreen(tab, where) {
   const past = [[2, 1], [0, 1], [0, 1]].map(([column, row]) => ({ pin: { column, row }, is_over: true }))
@@ -88,6 +105,7 @@ async function lookAtEveryScreen(tab, where) {
   await press(tab, ".declare", "She woke in Alwen")
   await press(tab, ".clue", "1. ")
   await tab.run(settle, ".atlas:has(.primary:enabled)", "Next morning")
+  await expectFreshButtons(tab, `in the review, ${where}`)
   await expectReadable(tab, ".desk", `in the review, ${where}`)
   await expectPlainMarks(tab, `in the review, ${where}`)
 

@@ -103,10 +103,13 @@ const contrast = (a, b) => (Math.max(a, b) + 0.05) / (Math.min(a, b) + 0.05)
 
 // The ground is the commonest shade, and the ink has to cover at least a fiftieth of the box.
 function contrastOfInk(pixels) {
-  const shades = pixels.map(luminance)
-  const [[ground]] = [...Map.groupBy(shades, it => it).values()].sort((a, b) => b.length - a.length)
-  const contrasts = shades.map(shade => contrast(shade, ground)).sort((a, b) => b - a)
-  return contrasts[Math.floor(contrasts.length / 50)]
+  const byColor = Map.groupBy(pixels, ([red, green, blue]) => red << 16 | green << 8 | blue)
+  const shades = [...byColor.values()].map(it => ({ shade: luminance(it[0]), count: it.length }))
+  const ground = shades.reduce((a, b) => a.count >= b.count ? a : b).shade
+  const inks = shades.map(({ shade, count }) => ({ ratio: contrast(shade, ground), count }))
+  let covered = 0
+  return inks.sort((a, b) => b.ratio - a.ratio)
+    .find(ink => (covered += ink.count) > pixels.length / 50).ratio
 }
 
 // Each line of words that shows in these elements, and each of the legend's symbols. Lettering in

@@ -4,6 +4,7 @@
 .found { background: #f0b93c }
 .next-door { background: linear-gradient(90deg, #f0b93c 50%, transparent 50%) }
 .lost { background: var(--red-ink) }
+@media (forced-colors: active) { .progress i { border-color: CanvasText; forced-color-adjust: none } }
 
 .ledger { width: 40rem }
 .ledger :global(:is(table, thead, tr, th, td)) { background: var(--paper) }

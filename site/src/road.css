@@ -48,6 +48,7 @@ footer p { margin: 0; line-height: 1.2 }
 .hours { display: flex; justify-content: end; gap: 2px; margin-bottom: 2px }
 .hours i { width: 8px; height: 8px; border-radius: 50%; border: 1px solid var(--rule) }
 .hours .lit { border-color: #c98f1b; background: #f0b93c }
+@media (forced-colors: active) { .hours .lit { background: CanvasText } }
 
 /* On a phone the buttons would hide the scenery, so they go under it. */
 @media (max-width: 36rem) {

@@ -28,7 +28,7 @@ header :global([role="tab"]) { gap: 0.1rem }
 .entry:enabled[aria-pressed="true"]::before { content: "✓"; border-color: var(--red-ink); background: var(--red-ink) }
 .caption {
   display: flex; align-items: center; justify-content: center; gap: 0.3em;
-  padding: 0.2rem; background: var(--tint); font-size: 0.85rem; line-height: 1.1; overflow-wrap: anywhere;
+  padding: 0.2rem; background: var(--tint); color: var(--ink); font-size: 0.85rem; line-height: 1.1; overflow-wrap: anywhere;
 }
 
 /* An automatic dark theme makes ink pale but keeps the tints, so this makes it dark again. */
