@@ -1,4 +1,5 @@
 // Going through a zoomed map by keyboard.
+import random
 import test_tabs { BoundingBox, BrowserTab, css, open_blank_tab, wait }
 
 with test_tabs
@@ -10,7 +11,16 @@ fn holds(outer: BoundingBox, inner: BoundingBox) -> Bool {
     and inner.y + inner.height <= outer.y + outer.height
 }
 
-fn map_box(tab: BrowserTab) -> BoundingBox { tab.bounding_box(css(".map")) }
+// This is in whole pixels from the frame's corner, so it stays the same when the window scrolls.
+fn map_in_frame(tab: BrowserTab) -> BoundingBox {
+  (map, frame) = (tab.bounding_box(css(".map")), tab.bounding_box(css(".zoomable-frame")))
+  BoundingBox {
+    x: (map.x - frame.x).round(),
+    y: (map.y - frame.y).round(),
+    width: map.width.round(),
+    height: map.height.round(),
+  }
+}
 
 fn is_in_view(tab: BrowserTab, name: Str) -> Bool {
   box = tab.bounding_box(css(".name", text: name))
@@ -30,7 +40,7 @@ test "each name is in view while its district has the focus, by Tab and by Shift
   set_time_limit(120s)
   tab = open_blank_tab()
   zoom_in_twice(tab)
-  (names, width) = (tab.texts(css(".name")), map_box(tab).width)
+  (names, width) = (tab.texts(css(".name")), map_in_frame(tab).width)
   expect names.size == 44 and names[0] == "Quenia" and names[43] == "Pelia"
 
   tab.focus(css(".zoomable-frame"))
@@ -38,7 +48,7 @@ test "each name is in view while its district has the focus, by Tab and by Shift
     for name in order {
       tab.press(key)
       expect tab.is_focused(name) and is_in_view(tab, name)
-      expect (map_box(tab).width - width).abs() < 0.01
+      expect map_in_frame(tab).width == width
     }
   }
 }
@@ -49,7 +59,7 @@ test "a click or a tap on a district that's partly out of view pins it, and the 
   tab = open_blank_tab()
   if is_touched { tab.add_touch_screen() }
   zoom_in_twice(tab)
-  (before, frame) = (map_box(tab), css(".zoomable-frame"))
+  (before, frame) = (map_in_frame(tab), css(".zoomable-frame"))
   expect not is_in_view(tab, "Norwen")
 
   if is_touched {
@@ -62,5 +72,32 @@ test "a click or a tap on a district that's partly out of view pins it, and the 
   }
 
   wait(1s)
-  expect tab.is_enabled("She woke in Norwen") and map_box(tab) == before
+  expect tab.is_enabled("She woke in Norwen") and map_in_frame(tab) == before
+}
+
+// She pans and zooms at random between presses. The smaller windows have to scroll as well.
+test "at any zoom, the map moves just when the keyboard reaches a name that's out of view" {
+  set_time_limit(120s)
+  (number, width, height) = each((7, 1280, 800), (23, 900, 420), (2865, 360, 640), (12, 800, 400))
+  tab = open_blank_tab()
+  tab.resize(width, height)
+  tab.visit("/?country={number}")
+  names = tab.texts(css(".name"))
+  window = BoundingBox { x: 0.0, y: 0.0, width: F64(width), height: F64(height) }
+
+  var rng = random.new(number)
+  keys: List<Text> = ["+", "+", "+", "-", "left", "right", "up", "down"]
+  tab.press_in(css(".zoomable-frame"), "+")
+  for name in names {
+    tab.press(keys[rng.below(keys.size)])
+    wait(500ms)
+    (was_in_view, before) = (is_in_view(tab, name), map_in_frame(tab))
+    tab.press("tab")
+    after = map_in_frame(tab)
+
+    expect tab.is_focused(name) and is_in_view(tab, name)
+    expect holds(window, tab.bounding_box(css(".name", text: name)))
+    expect after.width == before.width and (after == before) == was_in_view
+    expect after.x <= 0.0 and after.y <= 0.0
+  }
 }
