@@ -12,6 +12,7 @@ import ../scenery/sketch { Sketch }
 import ../unbroken { Unbroken }
 import ../wording { whereabouts }
 import ./chronicle { ChronicleButton }
+import ./following { is_keyboard_focus, showing }
 import ./map { CountryMap }
 import ./marks { Answer, Crosses, Outline, Pin }
 import ./plates { legend, symbols }
@@ -129,9 +130,25 @@ view MarkedMap() {
     @zoom = Zoom()
   }
 
+  action follow(name_id: Text) {
+    restart if running
+
+    if @zoom.scale == 1.0 or not is_keyboard_focus() { return }
+    @zoom = showing(name_id, @zoom)
+
+    // A short window may not have room for the whole frame.
+    await next_draw()
+    Window.scroll_into_view(name_id)
+  }
+
   <div class="marked-map">
     <Zoomable label="The map" zoom={edit @zoom} most={4.0}>
-      <CountryMap topic={@topic} possible={@possible} on.choose={use_tool(value)}>
+      <CountryMap
+        topic={@topic}
+        possible={@possible}
+        on.choose={use_tool(value)}
+        on.reach={follow(value)}
+      >
         if game.day.is_over {
           <Crosses cells={replay.ruled_out}/>
           <Outline from={game.start.home} page={@page}/>

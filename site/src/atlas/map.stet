@@ -8,8 +8,9 @@ import ./chart { height, width }
 import ./chronicle { is_unreached }
 import ./plates { legend, symbols, tint }
 
-// Districts that aren't `possible` are faded, and the children are drawn over everything.
-pub view CountryMap(topic: Topic, possible: [Cell], on.choose: Cell, children: view()) {
+// Districts that aren't `possible` are faded, and the children are drawn over everything. When a
+// district takes the focus, `on.reach` is given the id of its name.
+pub view CountryMap(topic: Topic, possible: [Cell], on.choose: Cell, on.reach: Text, children: view()) {
   <svg
     class="map"
     viewBox="0 0 {width} {height}"
@@ -27,6 +28,7 @@ pub view CountryMap(topic: Topic, possible: [Cell], on.choose: Cell, children: v
         role="button"
         tabindex={if game.day.is_over { -1 } else { 0 }}
         aria-label={district.name}
+        on.focus={on.reach("name-{i}")}
         on.click={on.choose(district.cell)}
         on.keydown.enter={on.choose(district.cell)}
         on.keydown.space.prevent={on.choose(district.cell)}
@@ -85,7 +87,7 @@ view Lettering(topic: Topic, possible: [Cell]) {
     >
       if @birthplaces.has(district.cell) { <circle class="birthplace" r="7.5"/> }
       <path class="symbol" d={symbols[tint(game.country, district.custom(topic))]}/>
-      <text class="name" x={shift.x} y={shift.y}>{district.name}</text>
+      <text id="name-{i}" class="name" x={shift.x} y={shift.y}>{district.name}</text>
     </g>
   }
 }

@@ -62,6 +62,9 @@ test "a click or a tap on a district that's partly out of view pins it, and the 
   (before, frame) = (map_in_frame(tab), css(".zoomable-frame"))
   expect not is_in_view(tab, "Norwen")
 
+  // It makes no difference if she was using the keyboard just before.
+  if each(false, true) { tab.press_in("Kirwen", "enter") }
+
   if is_touched {
     tab.finger_down(frame, 50.0, 390.0)
     tab.finger_up()
