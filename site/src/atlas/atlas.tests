@@ -1,4 +1,4 @@
-import test_tabs { css, open_tab, role, wait }
+import test_tabs { BrowserTab, css, open_tab, role, wait }
 import ../invention/country { invent }
 import ../looking { bright_districts, drawn_customs, guess, stroll, wake }
 import ../rules/grid { Bearing }
@@ -189,5 +189,25 @@ test "in country 4242, no peak touches a name" {
   expect peaks.size > 0 and names.has("Arddal")
   for i, box in tab.bounding_boxes(css(".name")) {
     if peaks.any(peak => peak.overlaps(box)) { panic("a peak touches {names[i]}") }
+  }
+}
+
+// A name lets the pointer through to whichever district is under it.
+fn click_name(tab: BrowserTab, name: Str) {
+  frame = css(".zoomable-frame")
+  (box, map) = (tab.bounding_box(css(".name", text: name)), tab.bounding_box(frame))
+  tab.point_at(frame, box.x + box.width / 2.0 - map.x, box.y + box.height / 2.0 - map.y)
+  tab.pointer_down()
+  tab.pointer_up()
+  wait(1s)
+}
+
+test "in country 2865, a click on the middle of Nevney or Lormar pins it" {
+  tab = open_tab("/?country=2865")
+  tab.resize(1280, 800)
+  names: List<Text> = ["Nevney", "Lormar"]
+  for name in names {
+    click_name(tab, name)
+    expect tab.texts(css(".declare")) == ["She woke in {name}"]
   }
 }
