@@ -53,20 +53,35 @@ fn encircles(outline: [Point], at: Point) -> Bool {
   turns.sum().abs() > 3.0
 }
 
-fn stray_names(country: Country) -> Int {
-  survey(country).regions.count(region => {
-    outline = Bearing.all.flat_map(side => border_line(country, region.cell, side))
-    middle_of_name = region.center + region.name_shift + point(0.0, -4.0)
-    not encircles(outline, middle_of_name)
+fn as_drawn(outline: Str) -> List<Point> {
+  outline[1..outline.size - 1].split('L').list().map(pair => {
+    (x, y) = pair.cut(' ')
+    point(x.to_float() else panic("no x"), y?.to_float() else panic("no y"))
   })
 }
 
-test "the middle of each name is in its own district" (number: u32) {
+// A click that's aimed at the middle can land a pixel off, which on a phone is nearly three units.
+fn stray_names(country: Country) -> Int {
+  misses = List.filled_by(
+    12,
+    i => point(F64(i * 30).to_radians().cos(), F64(i * 30).to_radians().sin()) * 3.5,
+  )
+  survey(country).regions.count(region => {
+    outline = as_drawn(region.outline)
+    middle_of_name = region.center + region.name_shift + point(0.0, -4.0)
+    not (misses + [point(0.0, 0.0)]).all(miss => encircles(outline, middle_of_name + miss))
+  })
+}
+
+test "the middle of each name is well inside its own district" (number: u32) {
   expect stray_names(invent(number)) == 0
 }
 
 // Each has a name that would lie in the next district, if it moved clear of a peak or didn't move.
 expect [752, 8708, 42_489, 3_755_959_805].all(number => stray_names(invent(number)) == 0)
+
+// Each has a name whose clearest place is right on a border.
+expect [298, 2783, 2865].all(number => stray_names(invent(number)) == 0)
 
 fn crowded_names(country: Country) -> Int {
   chart = survey(country)
