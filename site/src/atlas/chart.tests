@@ -83,6 +83,9 @@ expect [752, 8708, 42_489, 3_755_959_805].all(number => stray_names(invent(numbe
 // Each has a name whose clearest place is right on a border.
 expect [298, 2783, 2865].all(number => stray_names(invent(number)) == 0)
 
+// Each has a district that's too shallow for a name above or below its symbol.
+expect [918, 4409, 19_723].all(number => stray_names(invent(number)) == 0)
+
 fn crowded_names(country: Country) -> Int {
   chart = survey(country)
   peaks = chart.peaks.map(peak_bounds)
