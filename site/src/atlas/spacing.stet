@@ -77,10 +77,11 @@ pub fn place_name(name: Str, crossroads: Point, outline: [Point], obstacles: [Bo
   // The middle of the name has to stay well inside its own district. In a very shallow one, it
   // closes in on its symbol, and at worst covers it.
   for reach in [1.0, 0.8, 0.6] {
-    inside = shifts.map(shift => shift * reach)
-      .filter(shift => depth(crossroads + shift + to_the_middle, outline) >= clearance)
-    clearest = inside.min_by(shift => crowding(name_bounds(name, crossroads + shift), obstacles))
-    if clearest is some(shift) { return shift }
+    places = shifts.map(shift => shift * reach)
+      .map(shift => (crowding(name_bounds(name, crossroads + shift), obstacles), shift))
+    for (_, shift) in places.sorted_by(place => place.0) {
+      if depth(crossroads + shift + to_the_middle, outline) >= clearance { return shift }
+    }
   }
 
   to_the_middle * -1.0
