@@ -8,19 +8,21 @@ import {
   skipTo, visit,
 } from "./looking.mjs"
 
+const boxesOf = (tab, selector) => tab.run(selector => [...document.querySelectorAll(selector)].map(
+  it => ({ name: it.textContent, ...it.getBoundingClientRect().toJSON() }),
+), selector)
+
 // The color at one place in each element, which is given in shares of its width and height.
 async function colorsOf(tab, selector, across, down) {
-  const boxes = await tab.run(
-    selector => [...document.querySelectorAll(selector)].map(it => it.getBoundingClientRect().toJSON()),
-    selector,
-  )
+  const boxes = await boxesOf(tab, selector)
   const spots = boxes.map(({ x, y, width, height }) => (
     { x: x + across * width, y: y + down * height, width: 1, height: 1 }
   ))
   return (await closeUps(tab, spots)).map(pixels => pixels[0])
 }
 
-const unlikeTheFirst = colors => colors.flatMap((it, i) => colorsDiffer(it, colors[0]) ? [i + 1] : [])
+const unlikeTheFirst = colors =>
+  colors.flatMap((it, i) => colorsDiffer(it, colors[0]) ? [i + 1] : [])
 
 async function playFirstMorning(tab, where) {
   await visit(tab, 4242)
@@ -42,7 +44,8 @@ async function playFirstMorning(tab, where) {
 
 // Whatever is picked, ticked or spent. These two run in the page.
 function findMarks() {
-  const states = "[aria-pressed=true], [aria-selected=true], :checked, i.lit, .progress i:is(.found, .next-door, .lost)"
+  const states = "[aria-pressed=true], [aria-selected=true], :checked, i.lit,"
+    + " .progress i:is(.found, .next-door, .lost)"
   window.marks = [...document.querySelectorAll(states)].map(it => [it, it.className])
   return marks.map(([it]) => {
     const { x, y, width, height } = it.getBoundingClientRect()
@@ -71,25 +74,27 @@ async function expectPlainMarks(tab, where) {
   await tab.run(toggleMarks, true)
   for (const [i, { name }] of marks.entries()) {
     const change = difference(marked[i], unmarked[i])
-    if (change < leastThatAMarkChanges) fail(`Marking "${name}" changes only ${percent(change)} of it ${where}.`)
+    if (change < leastThatAMarkChanges) {
+      fail(`Marking "${name}" changes only ${percent(change)} of it ${where}.`)
+    }
   }
 }
 
 // Chromium repaints a button only if the page's own style for it changes, and not just the theme's.
 async function expectFreshButtons(tab, where) {
-  const buttons = await tab.run(() => [...document.querySelectorAll("button")].map(
-    it => ({ name: it.textContent, ...it.getBoundingClientRect().toJSON() }),
-  ))
+  const buttons = await boxesOf(tab, "button")
   const shown = await closeUps(tab, buttons)
   await tab.redraw()
   for (const [i, fresh] of (await closeUps(tab, buttons)).entries()) {
-    if (difference(shown[i], fresh) > 0.02) fail(`"${buttons[i].name}" has its old colors ${where}.`)
+    const isStale = difference(shown[i], fresh) > 0.02
+    if (isStale) fail(`"${buttons[i].name}" has its old colors ${where}.`)
   }
 }
 
 // The earlier mornings were found, next door and lost, and this one has a mistaken tick.
 async function lookAtEveryScreen(tab, where) {
-  const past = [[2, 1], [0, 1], [0, 1]].map(([column, row]) => ({ pin: { column, row }, is_over: true }))
+  const past = [[2, 1], [0, 1], [0, 1]]
+    .map(([column, row]) => ({ pin: { column, row }, is_over: true }))
   await visit(tab, 4242)
   await skipTo(tab, 4242, { moves: ["east", "east", "east"] }, past)
   await tab.run(settle, ".progress", "Morning 4 of 5 · 125 points")

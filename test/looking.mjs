@@ -67,8 +67,8 @@ export async function visit(tab, country) {
 export async function press(tab, selector, text = "") {
   await tab.run(settle, `body:has(${selector})`, text)
   await tab.run((selector, text) => {
-    const target = [...document.querySelectorAll(selector)].find(it => it.textContent.includes(text))
-    target.dispatchEvent(new MouseEvent("click", { bubbles: true }))
+    [...document.querySelectorAll(selector)].find(it => it.textContent.includes(text))
+      .dispatchEvent(new MouseEvent("click", { bubbles: true }))
   }, selector, text)
 }
 
@@ -81,9 +81,10 @@ export async function openTheTour(tab) {
   await tab.run(settle, "dialog", "Five mornings")
 }
 
-// The pixels in each box of the window. They're at twice the size, where a letter has solid strokes.
+// The pixels in each box of the window, at twice the size, where a letter has solid strokes.
 export async function closeUps(tab, boxes) {
-  const view = await tab.run(() => ({ x: scrollX, y: scrollY, width: innerWidth, height: innerHeight }))
+  const view =
+    await tab.run(() => ({ x: scrollX, y: scrollY, width: innerWidth, height: innerHeight }))
   const doubled = boxes.map(({ x, y, width, height }) => (
     { x: Math.round(2 * x), y: Math.round(2 * y), width: 2 * width, height: 2 * height }
   ))
@@ -120,11 +121,13 @@ function writingIn(selector) {
     if (element.matches(".caption svg")) {
       lines.push({ words: "a symbol", ...element.getBoundingClientRect().toJSON() })
     }
-    if (element.closest("svg, .sr-only") || !element.checkVisibility({ visibilityProperty: true })) continue
+    if (element.closest("svg, .sr-only")) continue
+    if (!element.checkVisibility({ visibilityProperty: true })) continue
     for (const text of [...element.childNodes].filter(it => it instanceof Text && it.data.trim())) {
       const range = new Range()
       range.selectNode(text)
-      for (const box of range.getClientRects()) lines.push({ words: text.data.trim(), ...box.toJSON() })
+      const words = text.data.trim()
+      for (const box of range.getClientRects()) lines.push({ words, ...box.toJSON() })
     }
   }
   return lines.filter(line => line.width > 4)

@@ -23,7 +23,9 @@ function shapesDiffer(a, b) {
 
 // `frame` is the left, top, width and height of the part that's compared, in the drawing's units.
 const kinds = [
-  { name: "roof", count: 6, selector: ".house", frame: [-110, -158, 220, 112], differ: shapesDiffer },
+  {
+    name: "roof", count: 6, selector: ".house", frame: [-110, -158, 220, 112], differ: shapesDiffer,
+  },
   { name: "crop", count: 6, selector: "[fill*=crop]", frame: [0, -116, 120, 122] },
   { name: "fence", count: 6, selector: "[fill*=fence]", frame: [0, -66, 120, 72] },
   { name: "border", count: 16, selector: "[class*=border-]", frame: [0, 0, 960, 520], zoom: 1 / 8 },

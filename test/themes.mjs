@@ -25,7 +25,8 @@ async function expectTintsOfTheMap(tab, where) {
     return { x: x + 3, y: y + 3, width: 1, height: 1, onMap: fill.match(/\d+/g).map(Number) }
   }))
   for (const [i, [inLegend]] of (await closeUps(tab, tints)).entries()) {
-    if (colorsDiffer(inLegend, [...tints[i].onMap, 255])) fail(`The legend lacks tint ${i} ${where}.`)
+    const onMap = [...tints[i].onMap, 255]
+    if (colorsDiffer(inLegend, onMap)) fail(`The legend lacks tint ${i} ${where}.`)
   }
 }
 
@@ -129,6 +130,7 @@ async function compareAWholeDay(tab) {
   await expectAsUsual(tab, "main", "the evening")
   await skipTo(tab, 4242, { moves, pin: { column: 4, row: 3 }, is_over: true })
   await press(tab, ".clue", "3. Hedgerows")
+  await tab.run(settle, ".clue[aria-pressed=true]", "3. Hedgerows")
   await expectAsUsual(tab, "main", "the review")
 
   // This theme takes a small enough drawing for an icon, and inverts it.
