@@ -12,7 +12,7 @@ It's a web page of HTML and SVG, written in Stet. Stet's pages are experimental,
 
     stet run --watch       # serves it at http://127.0.0.1:8080
     stet prove
-    stet test --scripts    # without --scripts, it leaves out the test of pixels
+    stet test --scripts    # without --scripts, it leaves out the tests of pixels
     stet release           # writes the site to site/dist
 
 ## Hurrying
@@ -31,8 +31,15 @@ It's a web page of HTML and SVG, written in Stet. Stet's pages are experimental,
 - With a pin placed and another page picked, the map outlines the district that the page would be, if it's land. In the review, it outlines the one that a clue from another page is really about.
 - The review marks each tick right (that page has that sketch), mistaken (it has a rival) or unseen (it has neither). If her marks ruled out the district where she woke, it names every tick or cross that did, which may be an unseen tick.
 - It says after which mile her clues first left one district, if they did, and the replay stops at that clue.
+- It gives a shortest walk that would have settled it, and names each mile of that walk whose place she hurried past, going either way, and never stopped at that day. They're counted along that walk, and named even if she found the district another way. It never says what was there.
 - A tick, a cross or a picked clue stops "Watch them spread".
 - Ticks that were saved before there were pages belong to "Where she woke". A tab that's still open from then can read the new saves, but drops the new ticks if it saves.
+
+## The map and the browser's themes
+
+- When the keyboard reaches a district of a zoomed map, and any of its name is out of the frame or under "Watch them spread", the map jumps to show it, at the same zoom. A click or a tap doesn't move the map.
+- The middle of a name is inside its own district, so a click there pins that one. To stay inside, a name may touch a peak, or in a very shallow district its own symbol.
+- The road, the sketches, the legend and the map keep their own colors under a high-contrast theme, and under Chromium's automatic dark theme for sites. The rest of the page takes a high-contrast theme's colors, and uses its highlight for what's picked or ticked. The automatic dark theme darkens the rest only on a light device, where a page can't opt out.
 
 ## Limits
 
@@ -48,8 +55,9 @@ The proofs are about the plain functions in rules/, and hold for calls that retu
 
 **The scenery and the atlas come from the same records.**
 - Proved: a walk starts at her own crossroads, and each mile follows a road in the direction that she chose. Until dark or her guess, she can go wherever there's a road. Each scene where she stops lists all that the records put at that spot, and nothing else. A border is the same spot from either side.
-- Tested: a picture has the customs that its scene lists and no others, and the right kind of border. The map's tints, symbols, rivers, ranges and coast match the records. The legend and the notebook fit a phone. A name stays in its district, and fewer than one in 100 touches a peak, for want of room.
+- Tested: a picture has the customs that its scene lists and no others, and the right kind of border. The map's tints, symbols, rivers, ranges and coast match the records. The legend and the notebook fit a phone. In a sample of countries, the middle of each name is well inside its district, and fewer than one name in 100 touches a peak, for want of room.
 - Tested by pixels: every custom and border can be seen on the road, in the notebook and in the review, and every custom in the legend too. Each roof, crop, fence and border matches an approved picture and differs from its rivals, a roof by its shape alone. That's on a wide screen in the morning, and not on a phone or at dusk. On a phone, no row of the atlas's pages begins with a line.
+- Tested by pixels, in Chromium's emulation of each theme and not on Windows itself: under dark and light high contrast and the automatic dark theme, each of the 40 clues looks on the road as it usually does. So do one day's sketches, legend and map. Under high contrast, the words outside the pictures have a contrast of at least 4.5, on the road, in the review, the help and the tour. Whatever is picked, ticked or spent there looks different.
 
 **She only wakes where a short walk singles out one district.**
 - Proved: every chosen start has a walk of at most five miles whose clues fit that district and no other, and no shorter walk would do. The same walk from any other district would fill her notebook differently. That's one walk, with Hurry off. Another walk may not be enough, and nor may the same one in a hurry.
@@ -59,6 +67,7 @@ The proofs are about the plain functions in rules/, and hold for calls that retu
 **The review uses exactly the clues that came into view.**
 - Proved: it has every sight of every scene where she stopped, once for each district that it was in, and nothing else. The only mile where she doesn't stop is the middle of a two-mile hurry. What she saw at an earlier mile comes first. Each clue leaves just the districts that fit the clues so far, and never drops the one where she woke.
 - Tested: the cards, counts and map agree with notes taken from the screen at each stop, on long walks in five countries with every sketch ticked. Wrong ticks don't change them. The walks turn corners, double back, hurry, and reach a pass, a river and a shore from the far side. A mile that she hurries past is never drawn, and a quick second click can't cut a scene short.
+- Proved: the miles of a walk that count as missed are just those whose places she came to, and hurried past every time. None is a place that she sketched. That the review asks this of its own walk, and puts it into words, is only tested.
 - Tested: each review and each morning opens as it would in a fresh tab, with the whole map in view.
 
 **Hurrying costs the same daylight and points as walking.**
@@ -70,7 +79,7 @@ The proofs are about the plain functions in rules/, and hold for calls that retu
 - Proved: right ticks never fade the district where she woke. No two of her sketches are rivals, so all can be ticked at once. If they are, with no other mark, the map leaves exactly the districts that the review ends with.
 - Proved: a tick is marked right, mistaken or unseen just as her sketches say, and a mistaken one comes with its rival. The ticks that are blamed are exactly those that are false where she woke, and none of them is right. Her district has faded just when there's such a tick, or a cross on it.
 - Proved: the deciding clue is the first that leaves one district. Finding its mile, and stopping the replay there, are only tested.
-- Tested: picking a page, the ticks on the sketches, the outlines, the note on a district that she hasn't entered, and the review's wording. So are ticking by keyboard and by touch, and that the judgment shows at 1280 by 800.
+- Tested: picking a page, the ticks on the sketches, the outlines, the note on a district that she hasn't entered, and the review's wording. So are ticking by keyboard and by touch, tabbing through a zoomed map, and that the judgment shows at 1280 by 800.
 
 **Customs spread from their birthplaces, slowed by mountains and rivers.** Crossing a border takes 10 years in open country, 30 at a river and 60 over mountains, and a district keeps whichever rival arrives first. This is only tested, against a slow model and in the finished records.
 
@@ -97,6 +106,6 @@ The page is all in site/src.
 | atlas/, review/ | The map, and what follows a guess. |
 | game.stet | The state of the game. The files beside it are the rest of the page. |
 
-test/pictures.mjs is the test of pixels, and says how to approve a new drawing. slow/every_country.stet takes minutes, so run it by hand after a change to invention/ or the scenes.
+The scripts in test/ look at pixels. pictures.mjs says how to approve a new drawing, and themes.mjs and contrast.mjs try the browser's themes. So that no theme repaints a drawing, give it a `Backdrop` in place of a CSS background, and take a crop's or a fence's dark colors from scenery/pigments.stet. slow/every_country.stet takes minutes, so run it by hand after a change to invention/ or the scenes.
 
 It uses Stet's look, icons, tabs, dialog, toasts, shortcuts, zoomable and data_table. It leaves tooltips, since the only hover text is on the map's shapes, where SVG's own `<title>` serves. The atlas picks a page with the look's segmented buttons, since its tabs are for the plates. Hurry is the browser's own switch, in the look's style.
