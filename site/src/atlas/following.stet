@@ -6,8 +6,10 @@ import extra/zoomable { Zoom }
 fn box_of(selector: Str) -> Rect { page.rect(selector) else panic("the map has no {selector}") }
 
 fn holds(outer: Rect, inner: Rect) -> Bool {
-  outer.x <= inner.x and inner.x + inner.width <= outer.x + outer.width
-    and outer.y <= inner.y and inner.y + inner.height <= outer.y + outer.height
+  outer.x <= inner.x
+    and inner.x + inner.width <= outer.x + outer.width
+    and outer.y <= inner.y
+    and inner.y + inner.height <= outer.y + outer.height
 }
 
 // A click or a tap gives a district the focus too, but then it doesn't match `:focus-visible`.

@@ -10,7 +10,13 @@ import ./plates { legend, symbols, tint }
 
 // Districts that aren't `possible` are faded, and the children are drawn over everything. When a
 // district takes the focus, `on.reach` is given the id of its name.
-pub view CountryMap(topic: Topic, possible: [Cell], on.choose: Cell, on.reach: Text, children: view()) {
+pub view CountryMap(
+  topic: Topic,
+  possible: [Cell],
+  on.choose: Cell,
+  on.reach: Text,
+  children: view(),
+) {
   <svg
     class="map"
     viewBox="0 0 {width} {height}"

@@ -6,7 +6,7 @@ pub data Bounds { low: Point, high: Point }
 pub const below_the_symbol = point(0.0, 17.0)
 const above_the_symbol = point(0.0, -10.0)
 const to_the_middle = point(0.0, -4.0)  // From a name's baseline.
-const half_a_letter = 3.4  // A little over the average, since fonts differ.
+const half_a_letter = 3.4               // A little over the average, since fonts differ.
 
 // How far the middle of a name keeps from a border, since fonts differ and clicks land on pixels.
 const clearance = 4.0
@@ -77,7 +77,8 @@ pub fn place_name(name: Str, crossroads: Point, outline: [Point], obstacles: [Bo
   // The middle of the name has to stay well inside its own district. In a very shallow one, it
   // closes in on its symbol, and at worst covers it.
   for reach in [1.0, 0.8, 0.6] {
-    places = shifts.map(shift => shift * reach)
+    places = shifts
+      .map(shift => shift * reach)
       .map(shift => (crowding(name_bounds(name, crossroads + shift), obstacles), shift))
     for (_, shift) in places.sorted_by(place => place.0) {
       if depth(crossroads + shift + to_the_middle, outline) >= clearance { return shift }
