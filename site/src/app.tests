@@ -3,6 +3,26 @@ import ./looking { bright_districts, guess, stroll }
 
 with test_tabs
 
+test "the morning in README.md plays as it's told" {
+  tab = open_tab("/?country=4242")
+  expect tab.texts(css(".narration, .tally")) == [
+    "7 a.m. She wakes at a crossroads. A cottage. She studies its roof.",
+    "Tick what she saw, and the districts that don't fit fade.",
+  ]
+  tab.click("Upswept eaves")
+  expect tab.is_visible("Your marks leave 21 of 44 districts.")
+
+  stroll(tab, [:east])
+  expect tab.texts(css(".narration")) == ["8 a.m. A farm, with plenty to sketch."]
+  for label in ["Crops", "Pumpkins"] { tab.click(label) }
+  expect bright_districts(tab) == ["Brindal", "Runwen", "Alwen", "Lunen"]
+  for label in ["Fences", "Hedgerows"] { tab.click(label) }
+  expect bright_districts(tab) == ["Alwen"]
+
+  guess(tab, "Alwen")
+  expect tab.texts(css(".verdict")) == ["Yes! She woke in Alwen. 100 points"]
+}
+
 test "a reload keeps her place, her marks and her pin" {
   tab = open_tab("/?country=7")
   stroll(tab, [:north, :north])
@@ -134,6 +154,36 @@ test "a saved tour of seven days ends with its fifth" {
   tab = with_saved_tour(`"past":[` + List.filled(7, Text(in_kireth)).join(",") + "]")
   expect tab.texts(css(".progress")) == ["Morning 5 of 5 · 100 points"]
   expect tab.texts(css(".verdict")) == ["No, she woke in Esia. 0 points"]
+}
+
+test "a day with a hurry and a tick from before there were pages plays on, and keeps its form" {
+  tab = open_blank_tab()
+  tab.store(
+    :local,
+    "journal",
+    `{"tours":[{"country":4242,"today":{"moves":["east","east"],"hurried_past":[1],"ticked":[{"roof":"upswept"}]}}]}`,
+  )
+  tab.visit("/?country=4242")
+  expect tab.is_visible("10 miles before dark") and tab.count(css(".note")) == 2
+  expect bright_districts(tab).size == 21
+
+  tab.click("Open country to the east")
+  expect bright_districts(tab).size == 13
+  expect tab.stored(:local, "journal")
+    == `{"tours":[{"country":4242,"past":[],"today":{"moves":["east","east"],"hurried_past":[1],`
+      + `"ticked":[],"page_ticks":[`
+      + `{"offset":{"east":0,"south":0},"sight":{"custom":{"roof":"upswept"}}},`
+      + `{"offset":{"east":0,"south":0},"sight":{"border":["east","open"]}}`
+      + `],"crossed_out":[],"is_over":false}}]}`
+
+  tab.reload()
+  guess(tab, "Alwen")
+  expect tab.texts(css(".ticks li"))
+    == ["Where she woke: Upswept eaves, right.", "Where she woke: Open country to the east, right."]
+  expect tab.texts(css(".judgment")) == [
+    "Alwen fits all that she saw, but so do 12 other districts. It can be settled in 1 mile: east."
+      + " She hurried past mile 1 of that walk, and never saw it.",
+  ]
 }
 
 // A tab that's frozen in the background doesn't hear what another one saves.

@@ -1,5 +1,5 @@
-import test_tabs { css, open_tab }
-import ./looking { guess, stroll }
+import test_tabs { BrowserTab, css, open_tab }
+import ./looking { drawn_customs, guess, stroll }
 
 with test_tabs
 
@@ -31,6 +31,49 @@ test "a whole tour is added up" {
   expect tab.texts(css(".progress")) == ["Morning 1 of 5 · 0 points"]
 }
 
+// She walks only on the first morning, east and west by turns.
+fn tour_of_4242(miles: Size, guesses: Str) -> BrowserTab {
+  tab = open_tab("/?country=4242")
+  for mile in 0..miles {
+    stroll(tab, [if mile % 2 == 0 { :east } else { :west }])
+  }
+
+  for morning, district in guesses.split(' ').list() {
+    guess(tab, district)
+    tab.click(if morning < 4 { "Next morning" } else { "See the tour" })
+  }
+
+  tab
+}
+
+test "each title begins at its own score, and five points fewer earn the one below" {
+  set_time_limit(180s)
+  (miles, guesses, title, points) = each(
+    (9, "Alwen Lunen Garis Quenia Calmar", "Cartographer Royal", 480),
+    (10, "Alwen Lunen Garis Quenia Calmar", "Surveyor of the Provinces", 475),
+    (9, "Alwen Lunen Garis Quenia Oreth", "Surveyor of the Provinces", 380),
+    (10, "Alwen Lunen Garis Quenia Oreth", "Seasoned Rambler", 375),
+    (0, "Alwen Lunen Nevay Zelen Oreth", "Seasoned Rambler", 250),
+    (6, "Alwen Lunen Nevay Zelen Oreth", "Day Tripper", 245),
+    (0, "Alwen Pelia Pelia Pelia Oreth", "Day Tripper", 100),
+    (6, "Alwen Pelia Pelia Pelia Oreth", "Happily Lost", 95),
+  )
+  tab = tour_of_4242(miles, guesses)
+  expect tab.texts(css(".ledger h2, .total")) == [title, "{points} of 500 points"]
+}
+
+test "the postcards show where she woke on each morning" {
+  set_time_limit(120s)
+  tab = tour_of_4242(0, "Alwen Lunen Garis Quenia Calmar")
+  expect List.filled_by(5, i => drawn_customs(tab, ".postcards > :nth-child({i + 1})")) == [
+    [:roof(:upswept)],
+    [:roof(:upswept)],
+    [:fence(:slanted)],
+    [:crop(:sunflowers)],
+    [:fence(:slanted)],
+  ]
+}
+
 test "a ledger that she left by going Back doesn't cover the review of another tour" {
   set_time_limit(120s)
   tab = open_tab("/?country=7")
@@ -58,4 +101,11 @@ test "a friend who follows the link wakes to the same scene and atlas" {
   (_, some(query)) = (tab.copied() else "").cut('?') else panic("the link names no country")
   friend = open_tab("/?{query}", browser: "friend")
   expect friend.texts(css("main")) == tab.texts(css("main"))
+}
+
+test "Share copies a link that names the country, and says so" {
+  tab = open_tab("/?country=4242")
+  tab.click("Share")
+  expect tab.copied()?.ends_with("?country=4242") == true
+  expect tab.is_visible("Link copied. A friend will wake in the same five places.")
 }

@@ -49,3 +49,11 @@ test "on a phone, at least three sketches share a row, and her route leaves them
     expect not tab.overflows_horizontally(css("html, .note"))
   }
 }
+
+test "the notebook has advice for the first morning or a later one, until her first step" {
+  (morning, advice) = each((1, "Walk the roads."), (2, "The mornings get harder."))
+  tab = wake(4242, morning)
+  expect tab.texts(css(".advice")).map(it => it.starts_with(advice)) == [true]
+  stroll(tab, [:east])
+  expect tab.count(css(".advice")) == 0
+}

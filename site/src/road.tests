@@ -1,6 +1,6 @@
 import test_tabs { css, open_tab, wait }
 import ./invention/country { invent }
-import ./looking { drawn_customs, stroll }
+import ./looking { drawn_customs, stroll, wake }
 import ./rules/customs { Topic }
 import ./rules/starts { choose_starts }
 
@@ -65,4 +65,10 @@ test "the words under the picture, and its label, follow the scene" {
   stroll(tab, [:west])
   expect tab.texts(css(".narration")) == ["9 a.m. A bridge. The river is the border here."]
   expect tab.name_of(css(".picture")) == "In view: A river to the west"
+}
+
+test "a border in the mountains is told as a pass" {
+  tab = wake(4242, 5)
+  stroll(tab, [:west, :west])
+  expect tab.texts(css(".narration")) == ["9 a.m. The border runs over a mountain pass."]
 }

@@ -16,6 +16,9 @@ fn after_walking_north(pin: Str) -> BrowserTab {
   tab
 }
 
+fn picked_card(tab: BrowserTab) -> List<Text> { tab.texts(css(".clue[aria-pressed=true] .what")) }
+fn open_plate(tab: BrowserTab) -> List<Text> { tab.texts(css("[role=tab][aria-selected=true]")) }
+
 test "the review goes through just what she saw, and narrows the map each time" {
   tab = after_walking_north("Ulia")
   expect tab.texts(css(".clue .what"))
@@ -42,7 +45,38 @@ test "picking a clue stops there, and shows where she saw it" {
   wait(1m)
   expect bright_districts(tab).size == 5
   expect drawn_customs(tab, ".here") == [:roof(:mansard)]
-  expect tab.texts(css("[role=tab][aria-selected=true]")) == ["Roofs"]
+  expect open_plate(tab) == ["Roofs"]
+}
+
+// Left alone, this review would go on from her roof to the farm's crop and fence.
+fn at_the_first_of_three_cards() -> BrowserTab {
+  tab = open_tab("/?country=4242")
+  stroll(tab, [:east])
+  guess(tab, "Alwen")
+  expect picked_card(tab) == ["1. Upswept eaves"] and tab.count(css(".clue")) == 3
+  tab
+}
+
+test "picking a plate stops the replay, and picking a card then turns the atlas to its plate" {
+  tab = at_the_first_of_three_cards()
+  if each(true, false) { tab.press("4") } else { tab.click("Names") }
+  wait(1m)
+  expect picked_card(tab) == ["1. Upswept eaves"] and open_plate(tab) == ["Names"]
+  expect tab.name_of(css(".page-picker")) == "Clue from"
+
+  tab.click(css("li:nth-child(2) .clue"))
+  expect open_plate(tab) == ["Crops"]
+  expect tab.texts(css(".tally"))
+    == ["Where she woke: pumpkins. That rules out 17 districts, and leaves 4."]
+}
+
+test "watching the spread stops the replay, and the map then goes back to the same clue" {
+  tab = at_the_first_of_three_cards()
+  tab.click("Watch them spread")
+  expect tab.is_visible("Year 0")
+  wait(1m)
+  expect tab.is_visible("Watch them spread") and bright_districts(tab).size == 21
+  expect picked_card(tab) == ["1. Upswept eaves"] and open_plate(tab) == ["Roofs"]
 }
 
 test "a wrong tick isn't a clue, and the answer shows only once the guess is final" {
@@ -94,10 +128,10 @@ test "the replay stops at the clue that left one district, and later cards can s
 
   wait(1m)
   expect tab.count(css(".clue")) == 15 and outlined_districts(tab).is_empty()
-  expect tab.texts(css(".clue[aria-pressed=true] .what")) == ["4. Open country to the east"]
+  expect picked_card(tab) == ["4. Open country to the east"]
 
   tab.click(css("li:nth-child(14) .clue"))
-  expect tab.texts(css(".clue[aria-pressed=true] .what")) == ["14. Names in -ac"]
+  expect picked_card(tab) == ["14. Names in -ac"]
   expect outlined_districts(tab) == ["Baris"]
 }
 
