@@ -43,11 +43,4 @@ header :global([role="tab"]) { gap: 0.1rem }
 
 .marked-map { position: relative; display: grid }
 
-/* The map jumps for the keyboard, since a name can't be measured or seen in the middle of a glide. */
-.plate :global(.zoomable-picture:has(.district:focus-visible)) { transition: none }
-
-/* The zoom buttons go under the map, where they can't hide a district. */
-.plate :global(.zoomable) { overflow: visible }
-.plate :global(.zoomable-buttons) { inset: calc(100% + 0.5rem) 0 auto auto }
-
 @media (max-width: 36rem) { .declare { flex: auto } .page-picker button { min-height: 2.2rem } }

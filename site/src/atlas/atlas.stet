@@ -1,6 +1,5 @@
 // The atlas: its plates, their legends and the map.
 import icons { Icon }
-import extra/zoomable { Zoom, Zoomable }
 import widgets/tabs
 import ../game
 import ../review/replay
@@ -12,10 +11,10 @@ import ../scenery/sketch { Sketch }
 import ../unbroken { Unbroken }
 import ../wording { whereabouts }
 import ./chronicle { ChronicleButton }
-import ./following { is_keyboard_focus, showing }
 import ./map { CountryMap }
 import ./marks { Answer, Crosses, Outline, Pin }
 import ./plates { legend, symbols }
+import ./zoom { ZoomFrame }
 
 // What a click on the map does.
 type Tool = pin | pencil
@@ -114,8 +113,6 @@ view PagePicker() {
 }
 
 view MarkedMap() {
-  var zoom = Zoom()
-
   live possible = if chronicle.play.running {
     game.country.cells()
   } else if game.day.is_over {
@@ -124,31 +121,9 @@ view MarkedMap() {
     @unmarked
   }
 
-  task show_the_whole_map {
-    restart on game.stage
-
-    @zoom = Zoom()
-  }
-
-  action follow(name_id: Text) {
-    restart if running
-
-    if @zoom.scale == 1.0 or not is_keyboard_focus() { return }
-    @zoom = showing(name_id, @zoom)
-
-    // A short window may not have room for the whole frame.
-    await next_draw()
-    Window.scroll_into_view(name_id)
-  }
-
   <div class="marked-map">
-    <Zoomable label="The map" zoom={edit @zoom} most={4.0}>
-      <CountryMap
-        topic={@topic}
-        possible={@possible}
-        on.choose={use_tool(value)}
-        on.reach={follow(value)}
-      >
+    <ZoomFrame>
+      <CountryMap topic={@topic} possible={@possible} on.choose={use_tool(value)}>
         if game.day.is_over {
           <Crosses cells={replay.ruled_out}/>
           <Outline from={game.start.home} page={@page}/>
@@ -159,7 +134,7 @@ view MarkedMap() {
         }
         <Pin/>
       </CountryMap>
-    </Zoomable>
+    </ZoomFrame>
     <ChronicleButton topic={@topic} on.start={replay.pause()}/>
   </div>
 }

@@ -7,16 +7,10 @@ import ../rules/grid { Cell }
 import ./chart { height, width }
 import ./chronicle { is_unreached }
 import ./plates { legend, symbols, tint }
+import ./zoom
 
-// Districts that aren't `possible` are faded, and the children are drawn over everything. When a
-// district takes the focus, `on.reach` is given the id of its name.
-pub view CountryMap(
-  topic: Topic,
-  possible: [Cell],
-  on.choose: Cell,
-  on.reach: Text,
-  children: view(),
-) {
+// Districts that aren't `possible` are faded, and the children are drawn over everything.
+pub view CountryMap(topic: Topic, possible: [Cell], on.choose: Cell, children: view()) {
   <svg
     class="map"
     viewBox="0 0 {width} {height}"
@@ -34,7 +28,7 @@ pub view CountryMap(
         role="button"
         tabindex={if game.day.is_over { -1 } else { 0 }}
         aria-label={district.name}
-        on.focus={on.reach("name-{i}")}
+        on.focus={zoom.follow_keyboard("name-{i}")}
         on.click={on.choose(district.cell)}
         on.keydown.enter={on.choose(district.cell)}
         on.keydown.space.prevent={on.choose(district.cell)}
