@@ -1,7 +1,7 @@
 // How to play, and the keys.
 import widgets/dialog
 import widgets/shortcuts { Command }
-import ./atlas/atlas
+import ./atlas/bookmark
 import ./game
 import ./rules/customs { Topic }
 import ./rules/day { daylight, full_marks, next_door_points, points_per_extra_mile }
@@ -28,7 +28,7 @@ pub fn handle_key(key: KeyEvent) {
   match @listener.press(key, commands) {
     some(:walk(bearing)) => game.step(bearing)
     some(:hurry) => if not key.repeat { game.toggle_hurry() }
-    some(:plate(topic)) => atlas.pick_plate(topic)
+    some(:plate(topic)) => bookmark.pick_plate(topic)
     none => {}
   }
 }

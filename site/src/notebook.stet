@@ -1,5 +1,5 @@
 // Her notebook, which fills as things come into view.
-import ./atlas/atlas
+import ./atlas/bookmark
 import ./backdrop { Backdrop }
 import ./drawing { Point, line_through, point }
 import ./game
@@ -55,8 +55,8 @@ view Note(clue: Clue) {
       aria-label="Look up {sight_label(clue.sight)}"
       aria-description={answer.map(label => "Ticked: {label}")}
       on.click={
-        atlas.pick_page(clue.offset)
-        atlas.turn_to(custom.topic())
+        bookmark.pick_page(clue.offset)
+        bookmark.turn_to(custom.topic())
         Window.scroll_into_view("atlas")
       }
     >

@@ -10,6 +10,7 @@ import ../rules/grid { Cell, Offset }
 import ../scenery/sketch { Sketch }
 import ../unbroken { Unbroken }
 import ../wording { whereabouts }
+import ./bookmark
 import ./chronicle { ChronicleButton }
 import ./map { CountryMap }
 import ./marks { Answer, Crosses, Outline, Pin }
@@ -19,40 +20,18 @@ import ./zoom { ZoomFrame }
 // What a click on the map does.
 type Tool = pin | pencil
 
-var topic = Topic.roofs
 var tool = Tool.pin
-var picked_page = Offset {}
 
-// The page of the notebook that the legend is for. A pick can outlast its page, if the day starts
-// over in another tab.
-live page = if game.day.is_over {
-  replay.current.clue.offset
-} else if game.pages.has(@picked_page) {
-  @picked_page
-} else {
-  Offset {}
-}
+// The page of the notebook that the legend is for.
+live page = if game.day.is_over { replay.current.clue.offset } else { bookmark.page }
 
 live unmarked = game.day.districts_left(game.country)
 
-// Each day starts with the pin in hand, and the atlas open at the first thing that she sees.
-task start_the_day {
+task start_with_the_pin {
   restart on game.number, game.morning
 
   @tool = :pin
-  @picked_page = Offset {}
-  if game.scenes[0].sights[0] is :custom(custom) { turn_to(custom.topic()) }
 }
-
-pub fn turn_to(plate: Topic) { @topic = plate }
-
-// The player's own choice of plate also stops the review from turning the pages.
-pub fn pick_plate(plate: Topic) {
-  replay.pause()
-  turn_to(plate)
-}
-
-pub fn pick_page(offset: Offset) { @picked_page = offset }
 
 fn tick_for(custom: Custom) -> Clue { Clue { offset: @page, sight: :custom(custom) } }
 
@@ -73,8 +52,8 @@ pub view Atlas() {
         id="plates"
         aria-label="Plates"
         items={Topic.all}
-        selected={@topic}
-        on.select={pick_plate(value)}
+        selected={bookmark.plate}
+        on.select={bookmark.pick_plate(value)}
       >
         view label(plate) {
           {plate.title}
@@ -103,7 +82,7 @@ view PagePicker() {
         <button
           aria-pressed={offset == @page}
           disabled={game.day.is_over}
-          on.click={pick_page(offset)}
+          on.click={bookmark.pick_page(offset)}
         >
           {whereabouts(offset)}
         </button>
@@ -123,7 +102,7 @@ view MarkedMap() {
 
   <div class="marked-map">
     <ZoomFrame>
-      <CountryMap topic={@topic} possible={@possible} on.choose={use_tool(value)}>
+      <CountryMap topic={bookmark.plate} possible={@possible} on.choose={use_tool(value)}>
         if game.day.is_over {
           <Crosses cells={replay.ruled_out}/>
           <Outline from={game.start.home} page={@page}/>
@@ -135,7 +114,7 @@ view MarkedMap() {
         <Pin/>
       </CountryMap>
     </ZoomFrame>
-    <ChronicleButton topic={@topic} on.start={replay.pause()}/>
+    <ChronicleButton/>
   </div>
 }
 
@@ -146,7 +125,7 @@ fn is_highlighted(custom: Custom) -> Bool {
 
 view Legend() {
   <div class="legend">
-    for tint, history in legend(game.country, @topic) {
+    for tint, history in legend(game.country, bookmark.plate) {
       <button
         class="entry plain tint-{tint}"
         aria-label={history.custom.label()}

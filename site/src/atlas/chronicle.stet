@@ -3,6 +3,7 @@ import icons { Icon }
 import ../game
 import ../rules/customs { Topic }
 import ../rules/grid { Cell }
+import ./bookmark
 import ./plates { legend }
 
 const time_per_decade = 700ms
@@ -25,11 +26,11 @@ pub fn is_unreached(topic: Topic, cell: Cell) -> Bool {
   play.running and arrivals.all(years => years > @year)
 }
 
-pub view ChronicleButton(topic: Topic, on.start) {
+pub view ChronicleButton() {
   live marks = (game.day.ticks(), game.day.crossed_out)
 
   task stop_when_the_map_changes {
-    restart on topic, game.stage, @marks
+    restart on bookmark.plate, game.stage, @marks
 
     play.stop()
   }
@@ -37,8 +38,8 @@ pub view ChronicleButton(topic: Topic, on.start) {
   <button
     class="chronicle plain"
     on.click={
-      on.start()
-      play(topic)
+      bookmark.hold()
+      play(bookmark.plate)
     }
   >
     <Icon name={icons.history}/>

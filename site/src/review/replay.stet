@@ -1,5 +1,5 @@
 // How far the review has got.
-import ../atlas/atlas
+import ../atlas/bookmark
 import ../atlas/chronicle
 import ../game
 import ../rules/clues { deciding_clue, review }
@@ -8,7 +8,6 @@ import ../rules/grid { Cell }
 const time_per_clue = 2600ms
 
 var chosen: Size = 0
-var is_paused = false
 
 pub live deductions = review(game.country, game.scenes)
 pub live decider = deciding_clue(@deductions)
@@ -20,27 +19,24 @@ pub fn left_before(index: Int) -> List<Cell> {
   if index == 0 { game.country.cells() } else { @deductions[index - 1].remaining }
 }
 
-// Once the player picks a clue or a plate, the review stops moving on by itself.
-pub fn pause() { @is_paused = true }
-
 pub fn pause_at(index: Size) {
-  pause()
+  bookmark.hold()
   chronicle.play.stop()
   show(index)
 }
 
 fn show(index: Size) {
   @chosen = index
-  if @current.clue.sight is :custom(custom) { atlas.turn_to(custom.topic()) }
+  if @current.clue.sight is :custom(custom) { bookmark.turn_to(custom.topic()) }
 }
 
 task play_through {
   run while game.day.is_over
   restart on game.number, game.morning
 
-  @is_paused = false
+  bookmark.let_go()
   for index in 0..@deductions.size {
-    if @is_paused { return }
+    if bookmark.is_held { return }
     show(index)
     if @decider == index { return }
     await sleep(time_per_clue)
