@@ -1,10 +1,12 @@
 import icons { Icon }
 import widgets/toasts
 import ./atlas/atlas { Atlas }
+import ./atlas/tools { Tools }
 import ./game
 import ./help { Help }
 import ./ledger { Ledger, Progress }
 import ./notebook { Notebook }
+import ./review/outcome { Outcome }
 import ./review/replay
 import ./review/review { Review }
 import ./road { Road }
@@ -20,6 +22,9 @@ live mile = if game.day.is_over {
   game.scenes.size - 1
 }
 
+// The day and the review share one atlas, so the guess doesn't draw the map afresh.
+live overlay = if game.day.is_over { outcome.overlay } else { tools.overlay }
+
 view Page() {
   <div class="desk light" on.keydown={help.handle_key(event)}>
     <Masthead/>
@@ -28,7 +33,9 @@ view Page() {
         <Road mile={@mile}/>
         if game.day.is_over { <Review/> } else { <Notebook/> }
       </div>
-      <Atlas/>
+      <Atlas overlay={@overlay}>
+        if game.day.is_over { <Outcome/> } else { <Tools/> }
+      </Atlas>
     </main>
     <Ledger/>
     <toasts.ToastList/>

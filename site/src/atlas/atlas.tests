@@ -2,6 +2,7 @@ import test_tabs { BrowserTab, css, open_tab, role, wait }
 import ../invention/country { invent }
 import ../looking { bright_districts, drawn_customs, guess, stroll, wake }
 import ../rules/grid { Bearing }
+import ./plates
 
 with test_tabs
 

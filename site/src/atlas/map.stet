@@ -10,7 +10,13 @@ import ./plates { legend, symbols, tint }
 import ./zoom
 
 // Districts that aren't `possible` are faded, and the children are drawn over everything.
-pub view CountryMap(topic: Topic, possible: [Cell], on.choose: Cell, children: view()) {
+pub view CountryMap(
+  topic: Topic,
+  possible: [Cell],
+  is_tabbable: Bool,
+  on.choose: Cell,
+  children: view(),
+) {
   <svg
     class="map"
     viewBox="0 0 {width} {height}"
@@ -26,7 +32,7 @@ pub view CountryMap(topic: Topic, possible: [Cell], on.choose: Cell, children: v
         class.unreached={is_unreached(topic, district.cell)}
         d={game.chart.regions[i].outline}
         role="button"
-        tabindex={if game.day.is_over { -1 } else { 0 }}
+        tabindex={if is_tabbable { 0 } else { -1 }}
         aria-label={district.name}
         on.focus={zoom.follow_keyboard("name-{i}")}
         on.click={on.choose(district.cell)}

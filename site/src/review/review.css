@@ -1,7 +1,6 @@
 ol { display: grid; grid-template-columns: repeat(auto-fill, minmax(6.2rem, 1fr)); gap: 0.4rem; margin: 0.5rem 0; padding: 0; list-style: none }
 li { display: grid; margin: 0 }
-p { margin-block: 0 }
-.judgment, .blame { margin-top: 0.2rem; line-height: 1.25 }
+.judgment, .blame { margin-block: 0.2rem 0; line-height: 1.25 }
 .blame { color: var(--red-ink) }
 
 .clue {
@@ -15,7 +14,3 @@ small { color: var(--faded-ink); font-size: 0.75rem; font-style: italic }
 .bar { width: 100%; height: auto }
 .before { fill: #e0a08f }
 .after { fill: var(--cloth) }
-
-footer { display: flex; align-items: center; justify-content: space-between; gap: 1rem }
-.verdict { outline: none; line-height: 1.2 }
-.verdict strong { color: var(--red-ink); font-size: 1.25rem; font-style: italic }

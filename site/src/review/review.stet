@@ -1,12 +1,11 @@
 // After the guess: how each thing that she saw narrowed the map.
 import ../backdrop { Backdrop }
 import ../game
-import ../ledger
 import ../rules/clues { Deduction }
 import ../scenery/sketch { Sketch }
 import ../unbroken { Unbroken }
 import ../wording { sight_label, whereabouts }
-import ./findings { blame, effect_of_clue, judgment, never_saw, seen_enough, shortest_way }
+import ./findings { blame, judgment, never_saw, seen_enough, shortest_way }
 import ./replay
 import ./ticks { MarkedTicks }
 
@@ -59,59 +58,4 @@ view ClueCard(index: Size, deduction: Deduction) {
     </svg>
     <b class="count">"{@before} → {@after}"</b>
   </button>
-}
-
-// This goes under the map, and says what the map is showing.
-pub view Outcome() {
-  live clue = replay.current.clue
-  live home = game.country.name_of(game.start.home)
-
-  <p class="tally" role="status">
-    <b><Unbroken text="{whereabouts(@clue.offset)}: {sight_label(@clue.sight).lower_ascii()}."/></b>
-    " "
-    {effect_of_clue(game.country, replay.left_before(replay.position), replay.current.remaining)}
-  </p>
-  <footer>
-    <p class="verdict" tabindex="-1" autofocus>
-      <strong>
-        match game.day.verdict(game.start.home) {
-          :found => "Yes! She woke in {@home}."
-          :next_door => "Next door! She woke in {@home}."
-          :lost => "No, she woke in {@home}."
-        }
-      </strong>
-      " {game.day.points(game.start.home)} points"
-    </p>
-    <GoOn/>
-  </footer>
-}
-
-// This appears where the button for guessing was, so it waits out the rest of a double click.
-view GoOn() {
-  var is_ready = false
-
-  task get_ready {
-    restart on game.stage
-
-    @is_ready = false
-    await sleep(700ms)
-    @is_ready = true
-  }
-
-  if game.morning + 1 < game.starts.size {
-    <button
-      class="primary"
-      disabled={not @is_ready}
-      on.click={
-        game.next_morning()
-        Window.scroll_into_view("road")
-      }
-    >
-      "Next morning"
-    </button>
-  } else {
-    <button class="primary" disabled={not @is_ready} on.click={ledger.open()}>
-      "See the tour"
-    </button>
-  }
 }
