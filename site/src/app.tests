@@ -1,5 +1,6 @@
 import test_tabs { BrowserTab, css, open_blank_tab, open_tab, wait }
-import ./looking { bright_districts, guess, stroll }
+import ./helpers/looking { bright_districts }
+import ./helpers/playing { guess, stroll }
 
 with test_tabs
 

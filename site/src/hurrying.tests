@@ -1,14 +1,10 @@
 // In country 4242, the mornings begin in Alwen, Lunen, Garis, Quenia and Calmar.
 import sim { always }
 import test_tabs { BrowserTab, css, open_blank_tab, open_tab, role, wait }
-import ./looking { drawn_sights, guess, stroll, tick, wake }
+import ./helpers/looking { drawn_sights }
+import ./helpers/playing { guess, press_keys, stroll, tick, wake }
 
 with test_tabs
-
-fn press(tab: BrowserTab, key: Str) {
-  tab.press(key)
-  wait(1300ms)
-}
 
 fn narration(tab: BrowserTab) -> Text { tab.texts(css(".narration"))[0] }
 fn route(tab: BrowserTab) -> Text? { tab.attribute(css(".notebook .route"), "d") }
@@ -47,7 +43,7 @@ test "H and then N take her from the crossroads to the bridge" {
   tab = wake(4242, 3)
   stroll(tab, [:east, :west])
   tab.press("h")
-  press(tab, "n")
+  press_keys(tab, "n")
   expect narration(tab) == "11 a.m. A bridge. The river is the border here."
   expect tab.texts(css(".note")) == ["A fence", "A roof", "A crop", "A river to the north"]
 
@@ -75,9 +71,9 @@ test "she can't hurry into the sea, and a reload keeps her place but turns Hurry
   tab = wake(4242, 4)
   stroll(tab, [:west, :west])
   tab.click("Hurry")
-  press(tab, "w")
+  press_keys(tab, "w")
   expect narration(tab) == "9 a.m. The road ends at the shore."
-  press(tab, "e")
+  press_keys(tab, "e")
   expect narration(tab) == "11 a.m. Fields. What do they grow here?"
 
   tab.reload()
@@ -94,7 +90,7 @@ test "she can't hurry after dark, and the next morning begins with Hurry off" {
   at_dusk = tab.screen()
   expect narration(tab) == "7 p.m. Sheep are the same everywhere. Fences aren't."
   expect tab.is_visible("Too dark to walk on")
-  press(tab, "e")
+  press_keys(tab, "e")
   expect tab.screen() == at_dusk
 
   guess(tab, "Garis")
@@ -178,7 +174,7 @@ test "on a phone, a tap turns Hurry on and off, and the switch covers nothing" {
 // Each letter is a key.
 fn play_and_guess(number: Int, morning: Size, keys: Str, district: Str) -> BrowserTab {
   tab = wake(number, morning)
-  for key in keys.chars { press(tab, "{key}") }
+  press_keys(tab, keys)
   guess(tab, district)
   tab
 }

@@ -1,5 +1,6 @@
 import test_tabs { BrowserTab, css, open_tab }
-import ./looking { drawn_customs, guess, stroll }
+import ./helpers/looking { drawn_customs }
+import ./helpers/playing { guess, stroll }
 
 with test_tabs
 

@@ -1,5 +1,7 @@
 import test_tabs { css, open_tab, wait }
-import ./looking { drawn_customs, stroll, wake }
+import ./helpers/looking { drawn_customs }
+import ./helpers/playing { stroll, wake }
+import ./helpers/walks { round_to_the_bridge }
 
 with test_tabs
 
@@ -35,8 +37,7 @@ test "a sketch opens the atlas at its plate" {
 
 test "on a phone, at least three sketches share a row, and her route leaves them the whole width" {
   set_time_limit(120s)
-  tab = wake(4242, 3)
-  stroll(tab, [:east, :east, :east, :east, :south, :south, :south, :south, :west, :west])
+  tab = round_to_the_bridge()
   for width in [320, 390] {
     tab.resize(width, 800)
     wait(1s)

@@ -1,6 +1,7 @@
 import test_tabs { css, open_tab, wait }
+import ./helpers/looking { drawn_customs }
+import ./helpers/playing { stroll, wake }
 import ./invention/country { invent }
-import ./looking { drawn_customs, stroll, wake }
 import ./rules/customs { Topic }
 import ./rules/starts { choose_starts }
 

@@ -1,28 +1,11 @@
 // Ticking the pages of the notebook, in country 4242.
 import test_tabs { BrowserTab, css, open_blank_tab, open_tab, role, wait }
+import ./helpers/looking { bright_districts, outlined_districts }
+import ./helpers/playing { guess, stroll, tick, wake }
+import ./helpers/walks { home, open_country, round_to_the_bridge, south, three_miles_south }
 import ./invention/country { invent }
-import ./looking { bright_districts, guess, outlined_districts, stroll, tick, wake }
 
 with test_tabs
-
-pub const home = "Where she woke"
-pub const south = "1 district south"
-
-// She wakes in Calmar, and ends in Hesmar.
-pub fn three_miles_south() -> BrowserTab {
-  tab = wake(4242, 5)
-  stroll(tab, [:south, :south, :south])
-  tab
-}
-
-// She wakes in Garis, and comes round to the bridge into Baris, with four pages in her notebook.
-pub fn round_to_the_bridge() -> BrowserTab {
-  tab = wake(4242, 3)
-  stroll(tab, [:east, :east, :east, :east, :south, :south, :south, :south, :west, :west])
-  tab
-}
-
-pub const open_country = "Open country to the south"
 
 fn picked_page(tab: BrowserTab) -> List<Text> { tab.texts(css(".page-picker [aria-pressed=true]")) }
 

@@ -1,6 +1,7 @@
 import test_tabs { BrowserTab, css, open_tab, role, wait }
+import ../helpers/looking { bright_districts, drawn_customs }
+import ../helpers/playing { guess, stroll, wake }
 import ../invention/country { invent }
-import ../looking { bright_districts, drawn_customs, guess, stroll, wake }
 import ../rules/grid { Bearing }
 import ./plates
 

@@ -1,8 +1,9 @@
 // Plays long walks, noting what's pictured at each stop, and works out the review from those notes
 // and the records alone. It uses none of the game's own scenes, clues or wording.
 import test_tabs { BrowserTab, css }
+import ../helpers/looking { bright_districts, drawn_sights, outlined_districts }
+import ../helpers/playing { guess, stroll, tick, wake }
 import ../invention/country { invent }
-import ../looking { bright_districts, drawn_sights, guess, outlined_districts, stroll, tick, wake }
 import ../rules/grid { Bearing }
 import ../rules/records { District }
 import ../rules/scenes { Sight }

@@ -2,7 +2,7 @@
 // of the review's walk she missed.
 import random
 import test_tabs { BrowserTab, css }
-import ../looking { stroll, wake }
+import ../helpers/playing { stroll, wake }
 import ../rules/grid { Bearing }
 
 with test_tabs

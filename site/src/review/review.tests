@@ -1,6 +1,7 @@
 import test_tabs { BrowserTab, css, open_tab, wait }
-import ../looking { bright_districts, drawn_customs, guess, outlined_districts, stroll }
-import ../ticking { round_to_the_bridge }
+import ../helpers/looking { bright_districts, drawn_customs, outlined_districts }
+import ../helpers/playing { guess, stroll }
+import ../helpers/walks { round_to_the_bridge }
 
 with test_tabs
 

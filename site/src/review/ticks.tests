@@ -1,7 +1,8 @@
 // The marking of her ticks, in country 4242.
 import test_tabs { BrowserTab, css, open_blank_tab }
-import ../looking { bright_districts, guess, stroll, tick, wake }
-import ../ticking { home, open_country, round_to_the_bridge, south, three_miles_south }
+import ../helpers/looking { bright_districts }
+import ../helpers/playing { guess, stroll, tick, wake }
+import ../helpers/walks { home, open_country, round_to_the_bridge, south, three_miles_south }
 
 with test_tabs
 

@@ -1,9 +1,9 @@
-// Helpers for page tests.
-import test_tabs { BrowserTab, css, open_blank_tab, role, wait }
-import ./rules/customs { Crop, Custom, Ending, Fence, Roof }
-import ./rules/grid { Bearing }
-import ./rules/records { Border }
-import ./rules/scenes { Sight }
+// Reading back what the page shows.
+import test_tabs { BrowserTab, css }
+import ../rules/customs { Crop, Custom, Ending, Fence, Roof }
+import ../rules/grid { Bearing }
+import ../rules/records { Border }
+import ../rules/scenes { Sight }
 
 // The customs that are pictured inside an element, in the order of the topics.
 pub fn drawn_customs(tab: BrowserTab, within: Str) -> List<Custom> {
@@ -31,22 +31,6 @@ pub fn drawn_sights(tab: BrowserTab, within: Str) -> List<Sight> {
   sights
 }
 
-pub fn wake(number: Int, morning: Size) -> BrowserTab {
-  // Every island grows from this cell.
-  past = List.filled(morning - 1, Text(`{"pin":{"column":4,"row":3},"is_over":true}`)).join(",")
-  tab = open_blank_tab()
-  tab.store(:local, "journal", `{"tours":[{"country":` + "{number}" + `,"past":[` + past + "]}]}")
-  tab.visit("/?country={number}")
-  tab
-}
-
-pub fn stroll(tab: BrowserTab, moves: [Bearing]) {
-  for bearing in moves {
-    tab.click("Walk {bearing.name}")
-    wait(1300ms)
-  }
-}
-
 // The districts that aren't faded on the map.
 pub fn bright_districts(tab: BrowserTab) -> List<Text> {
   names = tab.texts(css(".lettering:not(.faded) .name"))
@@ -62,16 +46,4 @@ pub fn outlined_districts(tab: BrowserTab) -> List<Text> {
   if tab.count(css(".outline")) == 0 { return [] }
   shape = tab.attribute(css(".outline"), "d") else panic("it has no shape")
   [tab.attribute(css(".district[d='{shape}']"), "aria-label") else panic("it's no district")]
-}
-
-pub fn tick(tab: BrowserTab, page: Str, plate: Str, custom: Str) {
-  tab.click(role(:button, page))
-  tab.click(role(:tab, plate))
-  tab.click(css(".entry[aria-label='{custom}']"))
-}
-
-pub fn guess(tab: BrowserTab, district: Str) {
-  tab.click(district)
-  tab.click("She woke in {district}")
-  wait(1s)
 }
