@@ -1,4 +1,7 @@
-import test_tabs { BrowserTab, css, open_blank_tab, open_tab, wait }
+import test_tabs { BrowserTab, css, open_tab, wait }
+import ./helpers/journals {
+  SavedTour, finished_day, finished_days, guessed_kireth, open_saved, pinned_day, save,
+}
 import ./helpers/looking { bright_districts }
 import ./helpers/playing { guess, stroll }
 
@@ -95,31 +98,19 @@ test "a damaged journal doesn't stop the game" {
   expect tab.is_visible("11 miles before dark")
 }
 
-fn with_saved_tour(fields: Str) -> BrowserTab {
-  tab = open_blank_tab()
-  tab.store(
-    :local,
-    "journal",
-    `{"tours":[{"country":8,"today":{"moves":["east"]}},{"country":7,` + fields + "}]}",
-  )
-  tab.visit("/?country=7")
-  tab
-}
-
-// A day that ended with a pin in Kireth, where she wakes on the first morning.
-const in_kireth = `{"pin":{"column":3,"row":1},"is_over":true}`
+// She has walked one mile in another country, whose tour has to outlast any damage to this one.
+const other_tour = SavedTour { country: 8, today: `{"moves":["east"]}` }
 
 test "a saved day that couldn't have been played starts over, and other tours are kept" {
   set_time_limit(120s)
-  tab = with_saved_tour(
-    each(
-      `"past":[{},{},{},{},{},{},{}]`,
-      `"today":{"moves":["east","north","east"]}`,
-      `"today":{"hurried_past":[0]}`,
-      `"today":{"moves":["east"],"hurried_past":[1]}`,
-      `"today":{"pin":{"column":-1,"row":0},"is_over":true}`,
-    )
+  damaged = each(
+    SavedTour { country: 7, past: List.filled(7, Text(`{}`)) },
+    SavedTour { country: 7, today: `{"moves":["east","north","east"]}` },
+    SavedTour { country: 7, today: `{"hurried_past":[0]}` },
+    SavedTour { country: 7, today: `{"moves":["east"],"hurried_past":[1]}` },
+    SavedTour { country: 7, today: `{"pin":{"column":-1,"row":0},"is_over":true}` },
   )
+  tab = open_saved([other_tour, damaged])
   expect tab.texts(css(".progress")) == ["Morning 1 of 5 · 0 points"]
   expect tab.is_visible("12 miles before dark") and tab.count(css(".walk:enabled")) == 4
 
@@ -132,7 +123,8 @@ test "a saved day that couldn't have been played starts over, and other tours ar
 }
 
 test "the guesses before an impossible day still stand" {
-  tab = with_saved_tour(`"past":[` + in_kireth + `],"today":{"moves":["east","north"]}`)
+  today = `{"moves":["east","north"]}`
+  tab = open_saved([other_tour, SavedTour { country: 7, past: [guessed_kireth], today }])
   expect tab.texts(css(".progress")) == ["Morning 2 of 5 · 100 points"]
   expect tab.count(css(".walk:enabled")) == 4
 }
@@ -141,7 +133,7 @@ test "a saved day that can't even be read costs no earlier guess, and no other t
   set_time_limit(120s)
   fourteen_miles = List.filled(7, Text(`"east","west"`)).join(",")
   today = each(`{"moves":[` + fourteen_miles + "]}", Text(`{"is_over":true}`))
-  tab = with_saved_tour(`"past":[` + in_kireth + `],"today":` + today)
+  tab = open_saved([other_tour, SavedTour { country: 7, past: [guessed_kireth], today }])
   expect tab.texts(css(".progress")) == ["Morning 2 of 5 · 100 points"]
 
   stroll(tab, [:east, :east])
@@ -152,19 +144,15 @@ test "a saved day that can't even be read costs no earlier guess, and no other t
 }
 
 test "a saved tour of seven days ends with its fifth" {
-  tab = with_saved_tour(`"past":[` + List.filled(7, Text(in_kireth)).join(",") + "]")
+  past = List.filled(7, Text(guessed_kireth))
+  tab = open_saved([other_tour, SavedTour { country: 7, past }])
   expect tab.texts(css(".progress")) == ["Morning 5 of 5 · 100 points"]
   expect tab.texts(css(".verdict")) == ["No, she woke in Esia. 0 points"]
 }
 
 test "a day with a hurry and a tick from before there were pages plays on, and keeps its form" {
-  tab = open_blank_tab()
-  tab.store(
-    :local,
-    "journal",
-    `{"tours":[{"country":4242,"today":{"moves":["east","east"],"hurried_past":[1],"ticked":[{"roof":"upswept"}]}}]}`,
-  )
-  tab.visit("/?country=4242")
+  today = `{"moves":["east","east"],"hurried_past":[1],"ticked":[{"roof":"upswept"}]}`
+  tab = open_saved([SavedTour { country: 4242, today }])
   expect tab.is_visible("10 miles before dark") and tab.count(css(".note")) == 2
   expect bright_districts(tab).size == 21
 
@@ -188,14 +176,14 @@ test "a day with a hurry and a tick from before there were pages plays on, and k
 }
 
 // A tab that's frozen in the background doesn't hear what another one saves.
-fn save_unheard(tab: BrowserTab, fields: Str) {
-  tab.store(:local, "journal", `{"tours":[{"country":7,` + fields + "}]}", is_heard: false)
+fn save_unheard(tab: BrowserTab, today: Str, past: List<Text> = []) {
+  save(tab, [SavedTour { country: 7, past, today }], is_heard: false)
 }
 
 test "a tab that has fallen a morning behind can't walk or guess in the new one" {
   tab = open_tab("/?country=7")
   tab.click("Kireth")
-  save_unheard(tab, `"past":[` + in_kireth + `],"today":{"pin":{"column":3,"row":6}}`)
+  save_unheard(tab, `{"pin":{"column":3,"row":6}}`, past: [guessed_kireth])
   tab.click(each("She woke in Kireth", "Walk east"))
   tab.reload()
   expect tab.texts(css(".progress")) == ["Morning 2 of 5 · 100 points"]
@@ -205,7 +193,7 @@ test "a tab that has fallen a morning behind can't walk or guess in the new one"
 test "a tab that's still on an earlier review can't skip a later one" {
   tab = open_tab("/?country=7")
   guess(tab, "Kireth")
-  save_unheard(tab, `"past":[` + in_kireth + `],"today":` + in_kireth)
+  save_unheard(tab, guessed_kireth, past: [guessed_kireth])
   tab.click("Next morning")
   expect tab.texts(css(".progress")) == ["Morning 2 of 5 · 100 points"]
   expect tab.texts(css(".verdict")) == ["No, she woke in Halney. 0 points"]
@@ -214,7 +202,7 @@ test "a tab that's still on an earlier review can't skip a later one" {
 
 test "a tab that has fallen some miles behind doesn't walk on from a place that it isn't showing" {
   tab = open_tab("/?country=7")
-  save_unheard(tab, `"today":{"moves":["east","east","east","east"]}`)
+  save_unheard(tab, `{"moves":["east","east","east","east"]}`)
   stroll(tab, [:north])
   expect tab.texts(css(".daylight")) == ["8 miles before dark"]
 
@@ -226,14 +214,14 @@ test "a tab that has fallen some miles behind doesn't walk on from a place that 
 test "a tab that has fallen a mile behind doesn't hurry at all" {
   tab = open_tab("/?country=7")
   tab.click("Hurry")
-  save_unheard(tab, `"today":{"moves":["east"]}`)
+  save_unheard(tab, `{"moves":["east"]}`)
   stroll(tab, [:east])
   expect tab.texts(css(".daylight")) == ["11 miles before dark"]
 }
 
 test "a tab that missed a tick doesn't rub it out by ticking the same custom" {
   tab = open_tab("/?country=7")
-  save_unheard(tab, `"today":{"ticked":[{"fence":"slanted"}]}`)
+  save_unheard(tab, `{"ticked":[{"fence":"slanted"}]}`)
   tab.click("Slanted poles")
   expect bright_districts(tab).size == 8
 }
@@ -241,7 +229,7 @@ test "a tab that missed a tick doesn't rub it out by ticking the same custom" {
 test "the guess is the district on the button, even if another tab has moved the pin" {
   tab = open_tab("/?country=7")
   tab.click("Kireth")
-  save_unheard(tab, `"today":{"pin":{"column":3,"row":6}}`)
+  save_unheard(tab, `{"pin":{"column":3,"row":6}}`)
   tab.click("She woke in Kireth")
   expect tab.texts(css(".verdict")) == ["Yes! She woke in Kireth. 100 points"]
 }
@@ -249,7 +237,7 @@ test "the guess is the district on the button, even if another tab has moved the
 test "a tab that missed the guess can't make another" {
   tab = open_tab("/?country=7")
   tab.click("Joris")
-  save_unheard(tab, `"today":` + in_kireth)
+  save_unheard(tab, guessed_kireth)
   tab.click("She woke in Joris")
   expect tab.texts(css(".verdict")) == ["Yes! She woke in Kireth. 100 points"]
 }
@@ -259,13 +247,6 @@ test "she can still walk when nothing can be saved" {
   tab.set_storage_full(true)
   stroll(tab, [:east, :east])
   expect tab.is_visible("10 miles before dark")
-}
-
-// A tour of so many finished mornings, and one more on which there's a pin.
-fn pinned_tour(number: Str, finished: Size, is_over: Bool) -> Text {
-  pinned = `{"pin":{"column":4,"row":3},"is_over":`  // Every island grows from this cell.
-  past = List.filled(finished, pinned + "true}").join(",")
-  `{"country":` + number + `,"past":[` + past + `],"today":` + pinned + "{is_over}" + "}}"
 }
 
 // Uses each control on the screen whose effect isn't saved.
@@ -287,12 +268,14 @@ fn expect_as_in_a_fresh_tab(tab: BrowserTab) {
 
 test "however she comes to a morning or its review, nothing is left over from the screen before" {
   set_time_limit(180s)
-  (finished, is_over) = each((4, false), (3, true), (4, true))
+  (finished, today) = each((4, pinned_day), (3, finished_day), (4, finished_day))
   tab = open_tab("/?country=7")
   tab.click("New country")
-  other = tab.address().replace("/?country=", "")
-  tours = pinned_tour("7", finished, is_over) + "," + pinned_tour(other, 4, each(false, true))
-  tab.store(:local, "journal", `{"tours":[` + tours + "]}")
+  other = tab.address().replace("/?country=", "").to_int() else panic("it names no country")
+  save(tab, [
+    SavedTour { country: 7, past: finished_days(finished), today },
+    SavedTour { country: other, past: finished_days(4), today: each(pinned_day, finished_day) },
+  ])
   wait(1s)
 
   meddle(tab)
@@ -302,7 +285,7 @@ test "however she comes to a morning or its review, nothing is left over from th
   wait(1s)
   if tab.is_visible("See the tour") { return }
   meddle(tab)
-  if is_over { tab.click("Next morning") } else { tab.click(css(".declare")) }
+  if today == finished_day { tab.click("Next morning") } else { tab.click(css(".declare")) }
   expect_as_in_a_fresh_tab(tab)
 }
 

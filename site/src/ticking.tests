@@ -1,5 +1,6 @@
 // Ticking the pages of the notebook, in country 4242.
 import test_tabs { BrowserTab, css, open_blank_tab, open_tab, role, wait }
+import ./helpers/journals { save }
 import ./helpers/looking { bright_districts, outlined_districts }
 import ./helpers/playing { guess, stroll, tick, wake }
 import ./helpers/walks { home, open_country, round_to_the_bridge, south, three_miles_south }
@@ -89,7 +90,7 @@ test "the pick falls back to where she woke if its page is gone" {
   tab = wake(4242, 1)
   stroll(tab, [:south, :south, :south])
   tab.click(role(:button, south))
-  tab.store(:local, "journal", `{"tours":[]}`)
+  save(tab, [])
   expect tab.texts(css(".page-picker button")) == [home] and picked_page(tab) == [home]
 }
 

@@ -1,14 +1,10 @@
 // Playing the game, as a player would.
-import test_tabs { BrowserTab, css, open_blank_tab, role, wait }
+import test_tabs { BrowserTab, css, role, wait }
 import ../rules/grid { Bearing }
+import ./journals { SavedTour, finished_days, open_saved }
 
 pub fn wake(number: Int, morning: Size) -> BrowserTab {
-  // Every island grows from this cell.
-  past = List.filled(morning - 1, Text(`{"pin":{"column":4,"row":3},"is_over":true}`)).join(",")
-  tab = open_blank_tab()
-  tab.store(:local, "journal", `{"tours":[{"country":` + "{number}" + `,"past":[` + past + "]}]}")
-  tab.visit("/?country={number}")
-  tab
+  open_saved([SavedTour { country: number, past: finished_days(morning - 1) }])
 }
 
 // This is a little longer than a step takes on the screen.

@@ -1,5 +1,6 @@
 // The marking of her ticks, in country 4242.
-import test_tabs { BrowserTab, css, open_blank_tab }
+import test_tabs { BrowserTab, css }
+import ../helpers/journals { SavedTour, open_saved }
 import ../helpers/looking { bright_districts }
 import ../helpers/playing { guess, stroll, tick, wake }
 import ../helpers/walks { home, open_country, round_to_the_bridge, south, three_miles_south }
@@ -72,18 +73,10 @@ test "every mark that ruled out her district is named, whether it's mistaken, un
   ]
 }
 
-fn first_morning_saved_as(day: Str) -> BrowserTab {
-  tab = open_blank_tab()
-  tab.store(:local, "journal", `{"tours":[{"country":4242,"past":[],"today":` + day + "}]}")
-  tab.visit("/?country=4242")
-  tab
-}
-
 test "a tour that was saved before there were pages opens with its tick on where she woke" {
   // The page wrote this for a tick on Upswept eaves and a cross on Zelen.
-  tab = first_morning_saved_as(
-    `{"moves":[],"ticked":[{"roof":"upswept"}],"crossed_out":[{"column":4,"row":0}],"is_over":false}`
-  )
+  today = `{"moves":[],"ticked":[{"roof":"upswept"}],"crossed_out":[{"column":4,"row":0}],"is_over":false}`
+  tab = open_saved([SavedTour { country: 4242, today }])
   expect tab.texts(css(".page[aria-label='{home}'] .tick")) == ["Upswept eaves"]
   expect tab.texts(css(".entry[aria-pressed=true] .caption")) == ["Upswept eaves"]
   expect bright_districts(tab).size == 20
@@ -96,9 +89,8 @@ test "a tour that was saved before there were pages opens with its tick on where
 
 test "a saved tick for a page that no walk could reach is kept, and is false" {
   east = each(9, Int.max_value(), Int.min_value())
-  tab = first_morning_saved_as(
-    `{"page_ticks":[{"offset":{"east":` + "{east}" + `},"sight":{"custom":{"crop":"hops"}}}]}`
-  )
+  today = `{"page_ticks":[{"offset":{"east":` + "{east}" + `},"sight":{"custom":{"crop":"hops"}}}]}`
+  tab = open_saved([SavedTour { country: 4242, today }])
   expect bright_districts(tab).is_empty()
   guess(tab, "Alwen")
   expect tab.has_text(css(".ticks"), "Hops, unseen") and tab.has_text(css(".blame"), "Hops")
