@@ -1,6 +1,6 @@
 import test_tabs { css, open_tab, wait }
 import ./helpers/looking { drawn_customs }
-import ./helpers/playing { stroll, wake }
+import ./helpers/playing { guess, stroll, wake }
 import ./invention/country { invent }
 import ./rules/customs { Topic }
 import ./rules/starts { choose_starts }
@@ -72,4 +72,17 @@ test "a border in the mountains is told as a pass" {
   tab = wake(4242, 5)
   stroll(tab, [:west, :west])
   expect tab.texts(css(".narration")) == ["9 a.m. The border runs over a mountain pass."]
+}
+
+test "on a phone nothing covers the scene, and a new morning scrolls back to it" {
+  tab = open_tab("/?country=7")
+  tab.resize(360, 640)
+  expect not tab.overflows_horizontally(css("html"))
+  expect not tab.bounding_box("Walk south").overlaps(tab.bounding_box(css(".picture")))
+
+  guess(tab, "Kireth")
+  expect not tab.overflows_horizontally(css("html"))
+  tab.click("Next morning")
+  wait(1s)
+  expect tab.bounding_box(css(".picture")).y >= 0.0
 }

@@ -47,3 +47,8 @@ pub fn outlined_districts(tab: BrowserTab) -> List<Text> {
   shape = tab.attribute(css(".outline"), "d") else panic("it has no shape")
   [tab.attribute(css(".district[d='{shape}']"), "aria-label") else panic("it's no district")]
 }
+
+// How many districts each card of the review leaves.
+pub fn left_by_cards(tab: BrowserTab) -> List<Int> {
+  tab.texts(css(".clue .count")).filter_map(count => count.cut_text(" → ").1?.to_int())
+}
