@@ -25,13 +25,13 @@ pub type Act =
 
 // Her ticks and crosses are pencil marks, and may well be wrong.
 //
-// `ticked` has ticks that were saved before there were pages. It's kept, and Day has no new
-// version, since a tab that's still open from then would read such days as blank, and save them
-// that way.
+// `old_ticks` only ever comes from a save that's older than the notebook's pages. It's kept, and
+// Day has no new version, since a tab that's still open from then would read such days as blank,
+// and save them that way. Use `ticks` and `set_ticks`, and neither field.
 pub type Day {
   pub readonly moves: List<Bearing> = [],
   pub readonly hurried_past: List<Int> = [],  // The miles whose scenes never came into view.
-  ticked: List<Custom> = [],
+  old_ticks: List<Custom> = [],
   page_ticks: List<Clue> = [],
   pub readonly crossed_out: List<Cell> = [],
   pub readonly pin: Cell? = none,
@@ -40,19 +40,22 @@ pub type Day {
   claim @moves.size <= daylight
   claim if @is_over { @pin is not none }
 
-pub Day is Json
+pub Day is Json { old_ticks as "ticked" }
 
 pub fn Day.new() -> Day { Day {} }
 
 // The ticks of every page. The old ones belong to where she woke.
 pub fn Day.ticks(self) -> List<Clue> {
-  claim result.size == @ticked.size + @page_ticks.size and result[@ticked.size..] == @page_ticks
-  claim every i in 0..@ticked.size {
-    result[i] == Clue { offset: Offset { east: 0, south: 0 }, sight: :custom(@ticked[i]) }
+  claim result.size == @old_ticks.size + @page_ticks.size
+    and result[@old_ticks.size..] == @page_ticks
+  claim every i in 0..@old_ticks.size {
+    result[i] == Clue { offset: Offset { east: 0, south: 0 }, sight: :custom(@old_ticks[i]) }
   }
 
-  @ticked.map(custom => Clue { offset: Offset {}, sight: :custom(custom) }) + @page_ticks
+  @old_ticks.map(custom => Clue { offset: Offset {}, sight: :custom(custom) }) + @page_ticks
 }
+
+fn Day.set_ticks(edit self, take ticks: List<Clue>) { (@old_ticks, @page_ticks) = ([], ticks) }
 
 fn after_pressing(pressed: Clue, ticks: [Clue]) -> List<Clue> {
   others = ticks.filter(tick => not tick.answers(pressed))
@@ -218,10 +221,13 @@ pub fn Day.apply(edit self, act: Act, country: Country, home: Cell) {
   match act {
     :step(bearing) => if @can_step(bearing, country, home) { @moves.push(bearing) }
     :hurry(bearing) => @hurry(bearing, country, home)
-    :tick(clue) => (@ticked, @page_ticks) = ([], after_pressing(clue, @ticks()))
+    :tick(clue) => @set_ticks(after_pressing(clue, @ticks()))
     :cross_out(cell) if @crossed_out.has(cell) => @crossed_out.retain(other => other != cell)
     :cross_out(cell) => @crossed_out.push(cell)
-    :rub_out => (@ticked, @page_ticks, @crossed_out) = ([], [], [])
+    :rub_out => {
+      @set_ticks([])
+      @crossed_out = []
+    }
     :pin(cell) => if country.cells().has(cell) { @pin = cell }
     :declare(cell) => if country.cells().has(cell) { (@pin, @is_over) = (cell, true) }
   }
