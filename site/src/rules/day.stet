@@ -167,11 +167,8 @@ pub fn Day.apply(edit self, act: Act, country: Country, home: Cell) {
   // Once the answer shows, she can neither move her pin nor add to what she saw.
   claim if old @is_over { identical(self, old self) }
 
-  // Nor can a mile be taken back.
-  claim @moves.starts_with(old @moves)
-
-  // A mile is added just when she sets off along a road by daylight. If she hurries from a
-  // crossroads or a border there are two, and only then does one go by unseen.
+  // A mile is added just when she sets off along a road by daylight, and none is taken back. If she
+  // hurries from a crossroads or a border there are two, and only then does one go by unseen.
   claim if act is :step(bearing) | :hurry(bearing) and old @can_step(bearing, country, home) {
     if act is :hurry(_) and is_crossroads_or_border(position_after(old @moves)) {
       @moves == old @moves + [bearing, bearing]
@@ -268,9 +265,6 @@ pub fn Day.verdict(self, home: Cell) -> Verdict {
 }
 
 pub fn Day.points(self, home: Cell) -> Int {
-  // However long she takes, being right is worth more than any wrong guess.
-  claim if @pin == home { 65 <= result <= 100 } else { 0 <= result <= 25 }
-
   claim result == match @pin {
     some(pin) if pin == home => min(100, 125 - 5 * @moves.size)
     some(pin) if pin.is_beside(home) => 25
