@@ -16,10 +16,10 @@ import ./scenery/rows { Tiles }
 claim never uses Storage.set except [game.play, game.next_morning]
 
 // The review takes her back to where she first saw each clue.
-live mile = if game.day.is_over {
+live stop = if game.day.is_over {
   game.first_seen(replay.current.clue)
 } else {
-  game.scenes.size - 1
+  game.stops[game.stops.size - 1]
 }
 
 // The day and the review share one atlas, so the guess doesn't draw the map afresh.
@@ -30,7 +30,7 @@ view Page() {
     <Masthead/>
     <main>
       <div class="outdoors">
-        <Road mile={@mile}/>
+        <Road stop={@stop}/>
         if game.day.is_over { <Review/> } else { <Notebook/> }
       </div>
       <Atlas overlay={@overlay}>

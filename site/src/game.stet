@@ -5,7 +5,7 @@ import storage
 import ./atlas/chart { survey }
 import ./invention/country { invent }
 import ./rules/clues { Clue, shows }
-import ./rules/day { Act }
+import ./rules/day { Act, Stop }
 import ./rules/grid { Bearing }
 import ./rules/starts { choose_starts }
 import ./rules/tour { CountryNumber, Journal, largest_number, read_journal }
@@ -26,6 +26,8 @@ pub live tour = @journal.value.resume(@number, @country, @starts)
 pub live morning = @tour.past.size
 pub live day = @tour.today
 pub live start = @starts[@morning]
+pub live route = @day.route(@country, @start.home)
+pub live stops = @day.stops(@country, @start.home)
 pub live scenes = @day.scenes(@country, @start.home)
 pub live pages = Set.of(@scenes.map(scene => scene.spot.offset)).keys()
 pub live open_ways = Bearing.all.filter(bearing => @day.can_step(bearing, @country, @start.home))
@@ -55,9 +57,9 @@ pub fn visit_new_country() { router.push("?country={any_number()}") }
 // Trees and sheep are placed by the morning, and not by the district, so they give nothing away.
 pub fn scenery_seed(on_morning: Int) -> Int { @number * @starts.size + on_morning }
 
-// How many miles she had walked when a clue first came into view.
-pub fn first_seen(clue: Clue) -> Size {
-  @scenes.find_where(scene => shows(scene, clue)) else panic("a clue was noted without being seen")
+// Where a clue first came into view.
+pub fn first_seen(clue: Clue) -> Stop {
+  @stops.first_where(stop => shows(stop.scene, clue)) else panic("a clue was noted but never seen")
 }
 
 // This works on the newest saved tour, which another tab may have changed.

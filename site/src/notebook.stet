@@ -4,7 +4,7 @@ import ./backdrop { Backdrop }
 import ./drawing { Point, line_through, point }
 import ./game
 import ./rules/clues { Clue, noted }
-import ./rules/scenes { Scene, has_entered }
+import ./rules/scenes { Spot, has_entered }
 import ./scenery/sketch { Sketch }
 import ./unbroken { Unbroken }
 import ./wording { sight_label, sight_noun, whereabouts }
@@ -45,7 +45,7 @@ pub view Notebook() {
 
 // A sketch shows the tick that answers it, in the same way whether that's right or wrong.
 view Note(clue: Clue) {
-  live village_stem = game.scenes[game.first_seen(clue)].village_stem
+  live village_stem = game.first_seen(clue).scene.village_stem
   live tick = game.day.ticks().first_where(it => it.answers(clue))
 
   if clue.sight is :custom(custom) {
@@ -88,14 +88,14 @@ view LaterAdvice() {
   </p>
 }
 
-fn in_miles(scene: Scene) -> Point {
-  (east, south) = scene.spot.miles()
+fn in_miles(spot: Spot) -> Point {
+  (east, south) = spot.miles()
   point(F64(east), F64(south))
 }
 
 // Her route by dead reckoning, with a square for each district that she's been in.
 view RouteSketch() {
-  live route = game.scenes.map(in_miles)
+  live route = game.route.map(in_miles)
   live here = @route[@route.size - 1]
   live middle = @here * 0.5
   live reach = 3.5 + (@route.map(at => (at - @middle).max_abs_component()).max() else 0.0)

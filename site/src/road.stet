@@ -2,7 +2,7 @@
 import icons { Icon }
 import ./backdrop { Backdrop }
 import ./game
-import ./rules/day { daylight }
+import ./rules/day { Stop, daylight }
 import ./rules/grid { Bearing }
 import ./scenery/landscape { Landscape }
 import ./scenery/sky { Sky, light_after }
@@ -10,11 +10,10 @@ import ./scenery/staging { height, width }
 import ./scenery/traveler { Traveler }
 import ./wording { narration, sight_label, time_after }
 
-// Shows the scene that she came to after this many miles.
-pub view Road(mile: Size) {
+pub view Road(stop: Stop) {
   <section id="road" class="road sheet" aria-label="The road">
     <div class="frame">
-      <Picture mile={mile}/>
+      <Picture stop={stop}/>
       for bearing in Bearing.all {
         <WalkButton bearing={bearing}/>
       }
@@ -22,35 +21,36 @@ pub view Road(mile: Size) {
     </div>
     <footer>
       <p class="narration" role="status">
-        <b>{time_after(mile)}</b>
+        <b>{time_after(stop.mile)}</b>
         " "
-        if mile == 0 { "She wakes at a crossroads. " }
-        {narration(game.scenes[mile])}
+        if stop.mile == 0 { "She wakes at a crossroads. " }
+        {narration(stop.scene)}
       </p>
-      <Daylight left={daylight - mile}/>
+      <Daylight left={daylight - stop.mile}/>
     </footer>
   </section>
 }
 
-view Picture(mile: Size) {
-  live heading = game.day.moves.get(mile - 1) else Bearing.south
-  live light = light_after(mile)
-  live set_off_at = if game.day.hurried_past.has(mile - 1) { mile - 2 } else { mile - 1 }
+view Picture(stop: Stop) {
+  live heading = game.day.moves.get(stop.mile - 1) else Bearing.south
+  live light = light_after(stop.mile)
+
+  // While she walks, the scene that she set off from goes out as this one comes in.
+  live so_far = game.stops.filter(it => it.mile <= stop.mile)
+  live drawn = @so_far.last_items(if game.step.running { 2 } else { 1 }).list()
 
   <div
     class="picture heading-{@heading.name}"
     class.walking={game.step.running}
     style.--window={@light.window}
     role="img"
-    aria-label="In view: {game.scenes[mile].sights.map(sight_label).join(", ")}"
+    aria-label="In view: {stop.scene.sights.map(sight_label).join(", ")}"
   >
-    <div class="layer"><Sky miles={mile}/></div>
-    for i, scene in game.scenes key i {
-      if i == mile or (i == @set_off_at and game.step.running) {
-        <div class="layer scene" class.here={i == mile} class.behind={i < mile}>
-          <Landscape scene={scene} seed={game.scenery_seed(game.morning)}></Landscape>
-        </div>
-      }
+    <div class="layer"><Sky miles={stop.mile}/></div>
+    for it in @drawn {
+      <div class="layer scene" class.here={it.mile == stop.mile} class.behind={it.mile < stop.mile}>
+        <Landscape scene={it.scene} seed={game.scenery_seed(game.morning)}></Landscape>
+      </div>
     }
     <div class="layer"><Traveler facing={@heading} is_walking={game.step.running}/></div>
     <svg class="layer cast" viewBox="0 0 {width} {height}" aria-hidden="true">

@@ -23,7 +23,7 @@ pub view Outline(from: Cell, page: Offset) {
 
 // Where she really woke, and the way that she went.
 pub view Answer() {
-  live route = game.scenes.map(scene => locate(game.country, game.start.home, scene.spot))
+  live route = game.route.map(spot => locate(game.country, game.start.home, spot))
 
   for region in game.chart.regions if region.cell == game.start.home {
     <path class="home" d={region.outline}/>

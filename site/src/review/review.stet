@@ -19,7 +19,7 @@ pub view Review() {
       <p class="judgment">
         "{judgment(game.country, replay.deductions, pin)} "
         if replay.decider is some(index) {
-          "{seen_enough(game.first_seen(replay.deductions[index].clue))} "
+          "{seen_enough(game.first_seen(replay.deductions[index].clue).mile)} "
         }
         {shortest_way(game.start.telling_walk)}
         if never_saw(@missed) is some(words) { " {words}" }
@@ -48,7 +48,7 @@ view ClueCard(index: Size, deduction: Deduction) {
     aria-pressed={index == replay.position}
     on.click={replay.pause_at(index)}
   >
-    <Sketch sight={@clue.sight} village_stem={game.scenes[game.first_seen(@clue)].village_stem}/>
+    <Sketch sight={@clue.sight} village_stem={game.first_seen(@clue).scene.village_stem}/>
     <span class="what"><Unbroken text="{index + 1}. {sight_label(@clue.sight)}"/></span>
     <small>{whereabouts(@clue.offset)}</small>
     <svg class="bar" viewBox="0 0 {@all} 3" aria-hidden="true">

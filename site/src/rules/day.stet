@@ -62,22 +62,48 @@ fn after_pressing(pressed: Clue, ticks: [Clue]) -> List<Clue> {
   if ticks.has(pressed) { others } else { others + [pressed] }
 }
 
-// The scene at each mile, from the one that she wakes to. One that she hurried past has no sights.
+// Where she was after each mile, whether or not she stopped there.
+pub fn Day.route(self, country: Country, home: Cell) -> List<Spot> {
+  spec walked = walk(country, home, @moves)
+  claim result.size == walked.size
+  claim every mile in 0..result.size { result[mile] == walked[mile].spot }
+
+  walk(country, home, @moves).map(scene => scene.spot)
+}
+
+// A scene that came into view, and how many miles she had walked by then.
+pub data Stop { key mile: Size, scene: Scene }
+
+// She stops where she wakes, and then at each mile that she doesn't hurry past.
+pub fn Day.stops(self, country: Country, home: Cell) -> List<Stop> {
+  spec walked = walk(country, home, @moves)
+  claim every stop in result {
+    stop.mile < walked.size and not @hurried_past.has(stop.mile) and stop.scene == walked[stop.mile]
+  }
+
+  claim every mile in 0..walked.size {
+    @hurried_past.has(mile) or any stop in result { stop.mile == mile }
+  }
+
+  claim every i in 1..result.size { result[i - 1].mile < result[i].mile }
+
+  var stops = List<Stop>()
+  for mile, scene in walk(country, home, @moves) {
+    if not @hurried_past.has(mile) { stops.push(Stop { mile, scene }) }
+  }
+
+  stops
+}
+
+// All that came into view.
 pub fn Day.scenes(self, country: Country, home: Cell) -> List<Scene> {
   spec walked = walk(country, home, @moves)
-  claim result.size == walked.size and every mile in 0..result.size {
-    result[mile]
-      == if @hurried_past.has(mile) { Scene { ..walked[mile], sights: [] } } else { walked[mile] }
-  }
-
+  spec stops = @stops(country, home)
+  claim result.size == stops.size
+  claim every i in 0..result.size { result[i] == walked[stops[i].mile] }
   claim every scene in result { agrees_with_atlas(scene, country, home) }
 
-  var scenes = walk(country, home, @moves)
-  for mile, edit scene in scenes {
-    if @hurried_past.has(mile) { scene.sights = [] }
-  }
-
-  scenes
+  @stops(country, home).map(stop => stop.scene)
 }
 
 fn Day.has_missed(self, spot: Spot, country: Country, home: Cell) -> Bool {
@@ -116,9 +142,7 @@ pub fn Day.missed_miles(self, other: [Bearing], country: Country, home: Cell) ->
 
   // She's never told that she didn't see a place that she sketched.
   claim every mile in result {
-    every scene in @scenes(country, home) {
-      scene.sights.is_empty() or scene.spot != along[mile].spot
-    }
+    every scene in @scenes(country, home) { scene.spot != along[mile].spot }
   }
 
   var missed = List<Int>()

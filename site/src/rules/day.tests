@@ -70,7 +70,7 @@ test "hurrying is walking until she's off the lane, and seeing only where she st
   presses: List<(Bearing, Bool)>,
 ) {
   country = tiny_country()
-  var day = Day(), slow = Day(), stops = walk(country, arn, [])
+  var day = Day(), slow = Day(), stops = walk(country, arn, []), miles: List<Size> = [0]
   for (bearing, is_hurrying) in presses {
     day.apply(if is_hurrying { :hurry(bearing) } else { :step(bearing) }, country, arn)
     while slow.can_step(bearing, country, arn) {
@@ -78,11 +78,13 @@ test "hurrying is walking until she's off the lane, and seeing only where she st
       here = walk(country, arn, slow.moves)[slow.moves.size]
       if is_hurrying and here.spot.stretch is :lane(_) { continue }
       stops.push(here)
+      miles.push(slow.moves.size)
       break
     }
 
     expect day.moves == slow.moves and day.is_possible(country, arn)
-    expect day.scenes(country, arn).filter(scene => not scene.sights.is_empty()) == stops
+    expect day.scenes(country, arn) == stops
+    expect day.stops(country, arn).map(stop => stop.mile) == miles
   }
 }
 

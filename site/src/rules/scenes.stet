@@ -18,7 +18,7 @@ pub Sight is Json
 
 // The scenery is drawn from `sights`, and the notebook copies the same list. A scene doesn't say
 // which district it's in, so a picture of it can't give away anything else.
-pub data Scene { spot: Spot, sights: List<Sight>, village_stem: Text }
+pub data Scene { spot: Spot, sights: List<Sight>, village_stem: Text } where not sights.is_empty()
 
 // Whether the atlas says that this can be seen in the district.
 pub fn has_sight(district: District, sight: Sight) -> Bool {
