@@ -1,22 +1,22 @@
 // Her notebook, which fills as things come into view.
 import ./atlas/bookmark
 import ./backdrop { Backdrop }
+import ./clue_sketch { ClueSketch }
 import ./drawing { Point, line_through, point }
 import ./game
 import ./rules/clues { Clue, noted }
 import ./rules/scenes { Spot, has_entered }
-import ./scenery/sketch { Sketch }
 import ./unbroken { Unbroken }
 import ./wording { sight_label, sight_noun, whereabouts }
 
 pub view Notebook() {
-  live pages = noted(game.scenes).group_by(clue => clue.offset)
+  live clues = noted(game.scenes)
 
   <section class="notebook sheet" aria-label="Notebook">
     <div>
       <h2>"Her notebook"</h2>
       <div class="pages">
-        for offset, clues in @pages key whereabouts(offset) {
+        for offset in game.pages key whereabouts(offset) {
           <div
             class="page"
             class.abroad={offset.distance() > 0}
@@ -25,7 +25,9 @@ pub view Notebook() {
           >
             <h3>{whereabouts(offset)}</h3>
             <ul>
-              for i, clue in clues key i { <li><Note clue={clue}/></li> }
+              for i, clue in @clues.filter(it => it.offset == offset) key i {
+                <li><Note clue={clue}/></li>
+              }
             </ul>
             if not has_entered(game.scenes, offset) {
               <p class="unentered">
@@ -45,7 +47,6 @@ pub view Notebook() {
 
 // A sketch shows the tick that answers it, in the same way whether that's right or wrong.
 view Note(clue: Clue) {
-  live village_stem = game.first_seen(clue).scene.village_stem
   live tick = game.day.ticks().first_where(it => it.answers(clue))
 
   if clue.sight is :custom(custom) {
@@ -60,13 +61,13 @@ view Note(clue: Clue) {
         Window.scroll_into_view("atlas")
       }
     >
-      <Sketch sight={clue.sight} village_stem={@village_stem}/>
+      <ClueSketch clue={clue}/>
       {sight_noun(clue.sight)}
       if answer is some(label) { <span class="tick"><Unbroken text={label}/></span> }
     </button>
   } else {
     <button class="note plain" aria-pressed={@tick == clue} on.click={game.play(:tick(clue))}>
-      <Sketch sight={clue.sight}/>
+      <ClueSketch clue={clue}/>
       {sight_noun(clue.sight)}
     </button>
   }
@@ -106,7 +107,7 @@ view RouteSketch() {
       aria-hidden="true"
     >
       <Backdrop color="var(--paper)"/>
-      for offset in Set.of(game.scenes.map(scene => scene.spot.offset)) key whereabouts(offset) {
+      for offset in game.pages key whereabouts(offset) {
         <rect
           class.abroad={offset.distance() > 0}
           x={offset.east * 4 - 2}

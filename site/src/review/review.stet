@@ -1,8 +1,8 @@
 // After the guess: how each thing that she saw narrowed the map.
 import ../backdrop { Backdrop }
+import ../clue_sketch { ClueSketch }
 import ../game
 import ../rules/clues { Deduction }
-import ../scenery/sketch { Sketch }
 import ../unbroken { Unbroken }
 import ../wording { sight_label, whereabouts }
 import ./findings { blame, judgment, never_saw, seen_enough, shortest_way }
@@ -48,7 +48,7 @@ view ClueCard(index: Size, deduction: Deduction) {
     aria-pressed={index == replay.position}
     on.click={replay.pause_at(index)}
   >
-    <Sketch sight={@clue.sight} village_stem={game.first_seen(@clue).scene.village_stem}/>
+    <ClueSketch clue={@clue}/>
     <span class="what"><Unbroken text="{index + 1}. {sight_label(@clue.sight)}"/></span>
     <small>{whereabouts(@clue.offset)}</small>
     <svg class="bar" viewBox="0 0 {@all} 3" aria-hidden="true">
