@@ -5,6 +5,7 @@ import ../rules/grid { Bearing, Cell }
 import ../rules/marking { Marking, false_ticks }
 import ../rules/records { Country }
 import ../rules/scenes { Sight }
+import ../rules/starts { Start }
 import ../wording { sight_label, whereabouts }
 
 pub fn effect_of_clue(country: Country, before: [Cell], after: [Cell]) -> Text {
@@ -13,8 +14,26 @@ pub fn effect_of_clue(country: Country, before: [Cell], after: [Cell]) -> Text {
   "That rules out {(before.size - after.size).with_noun("district", "districts")}, and leaves {left}."
 }
 
+// The paragraph that opens the review. `deciding_mile` is where her clues first left one district.
+pub fn judgment(
+  day: Day,
+  country: Country,
+  start: Start,
+  deductions: [Deduction],
+  deciding_mile: Size?,
+) -> Text {
+  pin = day.pin else panic("a day ended without a pin")
+  missed = day.missed_miles(start.telling_walk, country, start.home)
+
+  var sentences: List<Text> = [fit_of_guess(country, deductions, pin)]
+  if deciding_mile is some(mile) { sentences.push(seen_enough(mile)) }
+  sentences.push(shortest_way(start.telling_walk))
+  if never_saw(missed) is some(sentence) { sentences.push(sentence) }
+  sentences.join(" ")
+}
+
 // Whether the guess followed from what she saw.
-pub fn judgment(country: Country, deductions: [Deduction], pin: Cell) -> Text {
+fn fit_of_guess(country: Country, deductions: [Deduction], pin: Cell) -> Text {
   name = country.name_of(pin)
   if deductions.find_where(it => not it.remaining.has(pin)) is some(index) {
     return "Clue {index + 1} ruled out {name}."
@@ -29,19 +48,19 @@ pub fn judgment(country: Country, deductions: [Deduction], pin: Cell) -> Text {
   "{name} fits all that she saw, but so do {others} other districts."
 }
 
-pub fn seen_enough(miles: Size) -> Text {
+fn seen_enough(miles: Size) -> Text {
   if miles == 0 { return "She had seen enough as soon as she woke." }
   "She had seen enough after {miles.with_noun("mile", "miles")}."
 }
 
-pub fn shortest_way(telling_walk: [Bearing]) -> Text {
+fn shortest_way(telling_walk: [Bearing]) -> Text {
   if telling_walk.is_empty() { return "She could have told without taking a step." }
   directions = telling_walk.map(bearing => Text(bearing.name)).join(", ")
   "It can be settled in {telling_walk.size.with_noun("mile", "miles")}: {directions}."
 }
 
 // This follows `shortest_way`, and doesn't say what was there.
-pub fn never_saw(miles: [Int]) -> Text? {
+fn never_saw(miles: [Int]) -> Text? {
   last = try miles.last()
   if miles.size == 1 {
     return "She hurried past mile {last} of that walk, and never saw it."

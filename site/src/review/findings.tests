@@ -4,7 +4,7 @@ import ../rules/scenes { walk }
 
 fn judged(moves: [Bearing], pin: Cell) -> Text {
   country = tiny_country()
-  judgment(country, review(country, walk(country, arn, moves)), pin)
+  fit_of_guess(country, review(country, walk(country, arn, moves)), pin)
 }
 
 expect judged([], arn) == "Arn fits all that she saw, but so do 2 other districts."

@@ -10,7 +10,8 @@ const time_per_clue = 2600ms
 var chosen: Size = 0
 
 pub live deductions = review(game.country, game.scenes)
-pub live decider = deciding_clue(@deductions)
+live decider = deciding_clue(@deductions)
+pub live deciding_mile = @decider.map(index => game.first_seen(@deductions[index].clue).mile)
 pub live position = min(@chosen, @deductions.size - 1)
 pub live current = @deductions[@position]
 pub live ruled_out = left_before(@position).filter(cell => not @current.remaining.has(cell))

@@ -5,26 +5,17 @@ import ../game
 import ../rules/clues { Deduction }
 import ../unbroken { Unbroken }
 import ../wording { sight_label, whereabouts }
-import ./findings { blame, judgment, never_saw, seen_enough, shortest_way }
+import ./findings { blame, judgment }
 import ./replay
 import ./ticks { MarkedTicks }
 
 pub view Review() {
-  live missed = game.day.missed_miles(game.start.telling_walk, game.country, game.start.home)
-
   <section class="review sheet" aria-label="Review">
     <h2>"How each clue narrowed the map"</h2>
     // These come before the cards, which can run far down the page.
-    if game.day.pin is some(pin) {
-      <p class="judgment">
-        "{judgment(game.country, replay.deductions, pin)} "
-        if replay.decider is some(index) {
-          "{seen_enough(game.first_seen(replay.deductions[index].clue).mile)} "
-        }
-        {shortest_way(game.start.telling_walk)}
-        if never_saw(@missed) is some(words) { " {words}" }
-      </p>
-    }
+    <p class="judgment">
+      {judgment(game.day, game.country, game.start, replay.deductions, replay.deciding_mile)}
+    </p>
     if blame(game.day, game.country, game.start.home) is some(words) {
       <p class="blame"><Unbroken text={words}/></p>
     }
