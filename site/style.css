@@ -11,8 +11,10 @@
   --faded-ink: #6d5d4e;
   --red-ink: #a63d2f;
   --paper: #faf3e1;
+  --cream: #fffcf2; /* A card, and the sketch that lies on it. */
   --rule: #d9cbab;
   --sea: #cfe2dc;
+  --pale-sky: #d9eaf0;
   --cloth: #2c403c;
   --step-time: 1.2s;
 }

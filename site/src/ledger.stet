@@ -4,7 +4,6 @@ import fields
 import extra/data_table
 import widgets/dialog
 import widgets/toasts
-import ./backdrop { Backdrop }
 import ./game
 import ./rules/day { Verdict, full_marks }
 import ./rules/scenes { walk }
@@ -100,9 +99,11 @@ view Postcards() {
   <div class="postcards">
     for morning, start in game.starts key morning {
       <div>
-        <Landscape scene={walk(game.country, start.home, [])[0]} seed={game.scenery_seed(morning)}>
-          <Backdrop color="#d9eaf0"/>
-        </Landscape>
+        <Landscape
+          scene={walk(game.country, start.home, [])[0]}
+          seed={game.scenery_seed(morning)}
+          sky="var(--pale-sky)"
+        />
       </div>
     }
   </div>

@@ -8,12 +8,12 @@ ul li { display: flex; margin: 0; animation: jot 0.5s calc(var(--step-time) * 0.
 .note {
   --sketch-height: 3.2rem;
   position: relative; display: grid; grid-template-columns: 100%; align-content: start; gap: 0.15rem; width: 5.7rem; padding: 0.2rem; border: 1px solid var(--rule);
-  border-radius: 3px; background: #fffcf2; font-size: 0.8rem; line-height: 1.1; text-align: center; white-space: normal;
+  border-radius: 3px; background: var(--cream); font-size: 0.8rem; line-height: 1.1; text-align: center; white-space: normal;
 }
 .note:hover, .note[aria-pressed="true"] { border-color: var(--red-ink) }
 .note[aria-pressed]::before {
   content: ""; position: absolute; top: 5px; left: 5px; width: 16px; height: 16px; border: 1px solid var(--faded-ink);
-  border-radius: 3px; background: #fffcf2; color: #fff; font-size: 12px; line-height: 14px;
+  border-radius: 3px; background: var(--cream); color: #fff; font-size: 12px; line-height: 14px;
 }
 .note[aria-pressed="true"]::before { content: "✓" / ""; border-color: var(--red-ink); background: var(--red-ink) }
 .tick { color: var(--red-ink) }

@@ -49,7 +49,7 @@ view Picture(stop: Stop) {
     <div class="layer"><Sky miles={stop.mile}/></div>
     for it in @drawn {
       <div class="layer scene" class.here={it.mile == stop.mile} class.behind={it.mile < stop.mile}>
-        <Landscape scene={it.scene} seed={game.scenery_seed(game.morning)}></Landscape>
+        <Landscape scene={it.scene} seed={game.scenery_seed(game.morning)}/>
       </div>
     }
     <div class="layer"><Traveler facing={@heading} is_walking={game.step.running}/></div>

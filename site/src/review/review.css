@@ -6,7 +6,7 @@ li { display: grid; margin: 0 }
 .clue {
   --sketch-height: 3.2rem;
   display: grid; grid-template: auto 1fr / 100%; align-items: start; gap: 0.2rem; padding: 0.3rem; border: 1px solid var(--rule);
-  border-radius: 4px; background: #fffcf2; font-size: 0.85rem; line-height: 1.1; text-align: center; white-space: normal;
+  border-radius: 4px; background: var(--cream); font-size: 0.85rem; line-height: 1.1; text-align: center; white-space: normal;
 }
 .clue:hover { border-color: var(--red-ink) }
 .clue[aria-pressed="true"] { border-color: var(--red-ink); box-shadow: 0 0 0 1.5px var(--red-ink) }

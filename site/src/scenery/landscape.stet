@@ -1,4 +1,6 @@
-// The picture of one scene. Its children are drawn behind it, where the sky would be.
+// The picture of one scene. Its sky is left empty unless it's given a color, since the road draws
+// its own behind it.
+import ../backdrop { Backdrop }
 import ../drawing { moved_to }
 import ../rules/scenes { Scene }
 import ./borders { Borderland }
@@ -9,12 +11,12 @@ import ./rows { CropRow, FenceRow, tile_width }
 import ./sketch { VillageSign }
 import ./staging { Prop, height, props_for, width }
 
-pub view Landscape(scene: Scene, seed: Int, children: view()) {
+pub view Landscape(scene: Scene, seed: Int, sky: Literal? = none) {
   live variety = seed + scene.spot.miles().0 * 3 + scene.spot.miles().1 * 11
   live props = props_for(scene, seed)
 
   <svg viewBox="0 0 {width} {height}" aria-hidden="true">
-    children()
+    if sky is some(color) { <Backdrop color={color}/> }
     if scene.sights is [:border(side, border)] {
       <Borderland side={side} border={border} variety={@variety}>
         for i, prop in @props key i { <Standing prop={prop}/> }

@@ -16,7 +16,7 @@ pub view VillageSign(name: Str) {
       width="172"
       height="46"
       rx="7"
-      fill="#fffcf2"
+      style.fill="var(--cream)"
       stroke="#a63d2f"
       stroke-width="4"
     />
@@ -27,7 +27,7 @@ pub view VillageSign(name: Str) {
 pub view Sketch(sight: Sight, village_stem: Str = "…") {
   match sight {
     :custom(custom) => <svg class="sketch" viewBox="-100 -124 200 130" aria-hidden="true">
-      <Backdrop color="#fffcf2"/>
+      <Backdrop color="var(--cream)"/>
       <Specimen custom={custom} village_stem={village_stem}/>
     </svg>
     :border(side, border) => <svg
@@ -36,8 +36,8 @@ pub view Sketch(sight: Sight, village_stem: Str = "…") {
       preserveAspectRatio="xMidYMid slice"
       aria-hidden="true"
     >
-      <Backdrop color="#d9eaf0"/>
-      <Borderland side={side} border={border} variety={0}></Borderland>
+      <Backdrop color="var(--pale-sky)"/>
+      <Borderland side={side} border={border} variety={0}/>
     </svg>
   }
 }
