@@ -2,11 +2,11 @@
 // Checks the page's words and marks under the high-contrast themes, where they take its colors.
 //
 //     stet build && SITE=site/tmp/site test/contrast.mjs
-import { withTab } from "./chromium.mjs"
-import {
-  closeUps, colorsDiffer, difference, expectReadable, fail, openTheTour, percent, press, settle,
-  skipTo, visit,
-} from "./looking.mjs"
+import { withTab } from "./helpers/chromium.mjs"
+import { expectReadable } from "./helpers/legibility.mjs"
+import { closeUps, colorsDiffer, difference } from "./helpers/pixels.mjs"
+import { openTheTour, press, settle, skipTo, visit } from "./helpers/playing.mjs"
+import { fail, percent } from "./helpers/reporting.mjs"
 
 const boxesOf = (tab, selector) => tab.run(selector => [...document.querySelectorAll(selector)].map(
   it => ({ name: it.textContent, ...it.getBoundingClientRect().toJSON() }),

@@ -7,11 +7,10 @@
 //
 //     stet build && SITE=site/tmp/site test/pictures.mjs
 import { existsSync, readFileSync, writeFileSync } from "node:fs"
-import { withTab } from "./chromium.mjs"
-import {
-  colorsDiffer, countries, difference, fail, isClear, leastInView, percent, settle, shareInView,
-  skipTo,
-} from "./looking.mjs"
+import { withTab } from "./helpers/chromium.mjs"
+import { colorsDiffer, difference, isClear, leastInView, shareInView } from "./helpers/pixels.mjs"
+import { countries, settle, skipTo } from "./helpers/playing.mjs"
+import { fail, percent } from "./helpers/reporting.mjs"
 
 const isInk = ([red, green, blue]) => 0.3 * red + 0.59 * green + 0.11 * blue < 74
 

@@ -3,11 +3,11 @@
 // each theme they look as usual, which is what pictures.mjs approves.
 //
 //     stet build && SITE=site/tmp/site test/themes.mjs
-import { withTab } from "./chromium.mjs"
-import {
-  closeUps, colorsDiffer, countries, difference, expectReadable, fail, leastInView, openTheTour,
-  percent, press, settle, shareInView, skipTo, visit,
-} from "./looking.mjs"
+import { withTab } from "./helpers/chromium.mjs"
+import { expectReadable } from "./helpers/legibility.mjs"
+import { closeUps, colorsDiffer, difference, leastInView, shareInView } from "./helpers/pixels.mjs"
+import { countries, openTheTour, press, settle, skipTo, visit } from "./helpers/playing.mjs"
+import { fail, percent } from "./helpers/reporting.mjs"
 
 const darkThemes = ["dark high-contrast", "automatic dark", "automatic dark-on-light"]
 const otherThemes = [...darkThemes, "light high-contrast"]
