@@ -4,13 +4,9 @@
 //     stet build && SITE=site/tmp/site test/contrast.mjs
 import { withTab } from "./helpers/chromium.mjs"
 import { expectReadable } from "./helpers/legibility.mjs"
-import { closeUps, colorsDiffer, difference } from "./helpers/pixels.mjs"
+import { boxesOf, closeUps, colorsDiffer, difference } from "./helpers/pixels.mjs"
 import { openTheTour, press, settle, skipTo, visit } from "./helpers/playing.mjs"
 import { fail, percent } from "./helpers/reporting.mjs"
-
-const boxesOf = (tab, selector) => tab.run(selector => [...document.querySelectorAll(selector)].map(
-  it => ({ name: it.textContent, ...it.getBoundingClientRect().toJSON() }),
-), selector)
 
 // The color at one place in each element, which is given in shares of its width and height.
 async function colorsOf(tab, selector, across, down) {
@@ -24,7 +20,8 @@ async function colorsOf(tab, selector, across, down) {
 const unlikeTheFirst = colors =>
   colors.flatMap((it, i) => colorsDiffer(it, colors[0]) ? [i + 1] : [])
 
-async function playFirstMorning(tab, where) {
+// A ticked border, the spent miles and the picked card each have to stand out from their fellows.
+async function expectPicksToShow(tab, where) {
   await visit(tab, 4242)
   await skipTo(tab, 4242, { moves: ["east", "east"] })
   await press(tab, ".note", "Open country to the east")
@@ -125,7 +122,7 @@ await withTab(process.env.SITE, async tab => {
   for (const theme of ["light high-contrast", "dark high-contrast"]) {
     await tab.setTheme(theme)
     await tab.resize(1280, 1000)
-    await playFirstMorning(tab, `under the ${theme} theme`)
+    await expectPicksToShow(tab, `under the ${theme} theme`)
     await lookAtEveryScreen(tab, `under the ${theme} theme`)
     await tab.resize(390, 1800)
     await lookAtEveryScreen(tab, `on a phone, under the ${theme} theme`)

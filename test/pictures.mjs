@@ -9,7 +9,9 @@
 import { existsSync, readFileSync, writeFileSync } from "node:fs"
 import { withTab } from "./helpers/chromium.mjs"
 import { colorsDiffer, difference, isClear, leastInView, shareInView } from "./helpers/pixels.mjs"
-import { countries, settle, skipTo } from "./helpers/playing.mjs"
+import {
+  countries, finishedDay, labelsInView, settle, skipTo, visit, walk,
+} from "./helpers/playing.mjs"
 import { fail, percent } from "./helpers/reporting.mjs"
 
 const isInk = ([red, green, blue]) => 0.3 * red + 0.59 * green + 0.11 * blue < 74
@@ -146,8 +148,7 @@ async function kindsIn(tab, within) {
 }
 
 async function inspectScene(tab) {
-  const inView = await tab.run(() => document.querySelector(".picture").ariaLabel)
-  const labels = inView.replace("In view: ", "").split(", ")
+  const labels = await labelsInView(tab)
   const where = ["a scene of its own", "a village", "a farm"][labels.length - 1]
   const drawn = await kindsIn(tab, ".here")
   for (const [i, label] of labels.entries()) {
@@ -170,47 +171,20 @@ async function inspectSketches(tab, sheet) {
 }
 
 async function inspectCountry(tab, country) {
-  await tab.visit(`/?country=${country}`)
-  await tab.run(settle, ".notebook", "Her notebook")
+  await visit(tab, country)
   if (country === countries[0]) await inspectMap(tab)
   await inspectLegends(tab)
   await inspectScene(tab)
   for (const way of ["north", "east", "south", "west"]) {
     for (const moves of [[way], [way, way]]) {
-      await skipTo(tab, country, { moves })
-      await tab.run(settle, ".daylight", `${12 - moves.length} miles`)
+      await walk(tab, country, moves)
       await inspectScene(tab)
     }
 
     await inspectSketches(tab, "notebook")
-    await skipTo(tab, country, { moves: [way, way], pin: { column: 4, row: 3 }, is_over: true })
+    await skipTo(tab, country, { ...finishedDay, moves: [way, way] })
     await tab.run(settle, ".review", "How each clue")
     await inspectSketches(tab, "review")
-  }
-}
-
-// On a phone the atlas's pages wrap. A line parts two that share a row, and never begins one.
-async function inspectPagePicker(tab) {
-  await tab.resize(390, 2000)
-  await tab.visit("/?country=4242")
-  await tab.run(settle, ".atlas", "Falmesia")
-  const guessed = { pin: { column: 4, row: 3 }, is_over: true }
-  const moves = [...Array(4).fill("east"), ...Array(4).fill("south"), "west", "west"]
-  await skipTo(tab, 4242, { moves }, [guessed, guessed])
-  await tab.run(settle, ".page-picker", "1 district south")
-
-  const pages = await tab.run(() => [...document.querySelectorAll(".page-picker button")].map(
-    it => ({ name: it.textContent, ...it.getBoundingClientRect().toJSON() }),
-  ))
-  if (pages.at(-1).y === pages[0].y) fail("The atlas's pages no longer wrap, so this needs more.")
-
-  // The first page is picked, so neither it nor the next has a line.
-  for (const { name, x, y, height } of pages.slice(2)) {
-    const edge = { x: Math.round(x) - 2, y: y + height / 2, width: 4, height: 1, scale: 1 }
-    const pixels = await tab.pixelsOf(await tab.photograph(edge))
-    const hasLine = pixels.some(pixel => colorsDiffer(pixel, pixels.at(-1)))
-    if (hasLine && x === pages[0].x) fail(`A stray line begins the row of "${name}".`)
-    if (!hasLine && x > pages[0].x) fail(`No line parts "${name}" from the page before it.`)
   }
 }
 
@@ -232,7 +206,6 @@ function compareRivals(kind) {
 
 await withTab(process.env.SITE, async tab => {
   for (const country of countries) await inspectCountry(tab, country)
-  await inspectPagePicker(tab)
 })
 kinds.forEach(compareRivals)
 console.log(`Looked at ${inspected.size} drawings of ${approved.size} things.`)

@@ -6,7 +6,9 @@
 import { withTab } from "./helpers/chromium.mjs"
 import { expectReadable } from "./helpers/legibility.mjs"
 import { closeUps, colorsDiffer, difference, leastInView, shareInView } from "./helpers/pixels.mjs"
-import { countries, openTheTour, press, settle, skipTo, visit } from "./helpers/playing.mjs"
+import {
+  countries, finishedDay, labelsInView, openTheTour, press, settle, skipTo, visit, walk,
+} from "./helpers/playing.mjs"
 import { fail, percent } from "./helpers/reporting.mjs"
 
 const darkThemes = ["dark high-contrast", "automatic dark", "automatic dark-on-light"]
@@ -31,7 +33,7 @@ async function expectTintsOfTheMap(tab, where) {
 }
 
 // She wakes in Alwen, by a cottage, and there's a farm to the east.
-async function playFirstMorning(tab, theme) {
+async function expectCluesToShow(tab, theme) {
   const where = `under the ${theme} theme`
   await tab.setTheme(theme)
   await visit(tab, 4242)
@@ -41,8 +43,7 @@ async function playFirstMorning(tab, theme) {
   await expectTintsOfTheMap(tab, where)
   await expectReadable(tab, ".legend", where)
 
-  await skipTo(tab, 4242, { moves: ["east"] })
-  await tab.run(settle, ".daylight", "11 miles")
+  await walk(tab, 4242, ["east"])
   for (const row of ["[fill*=crop]", "[fill*=fence]"]) await expectOnTheRoad(tab, row, where)
 
   await skipTo(tab, 4242, { moves: ["east"], pin: { column: 2, row: 1 }, is_over: true })
@@ -93,11 +94,6 @@ async function expectAsUsual(tab, selector, where, themes = otherThemes) {
   }
 }
 
-async function walk(tab, country, moves) {
-  await skipTo(tab, country, { moves })
-  await tab.run(settle, ".daylight", moves.length < 12 ? `${12 - moves.length} miles` : "Too dark")
-}
-
 // There are 24 customs, and four kinds of border on each of four sides.
 async function compareEveryClue(tab) {
   const seen = new Set()
@@ -106,8 +102,7 @@ async function compareEveryClue(tab) {
     for (const way of ["north", "east", "south", "west"]) {
       for (const moves of [[], [way], [way, way]]) {
         await walk(tab, country, moves)
-        const inView = await tab.run(() => document.querySelector(".picture").ariaLabel)
-        const labels = inView.replace("In view: ", "").split(", ")
+        const labels = await labelsInView(tab)
         if (labels.every(label => seen.has(label))) continue
         labels.forEach(label => seen.add(label))
         await expectAsUsual(tab, ".road", `the scene with ${labels.join(", ")}`)
@@ -128,7 +123,7 @@ async function compareAWholeDay(tab) {
 
   await tab.resize(1280, 1200)
   await expectAsUsual(tab, "main", "the evening")
-  await skipTo(tab, 4242, { moves, pin: { column: 4, row: 3 }, is_over: true })
+  await skipTo(tab, 4242, { ...finishedDay, moves })
   await press(tab, ".clue", "3. Hedgerows")
   await tab.run(settle, ".clue[aria-pressed=true]", "3. Hedgerows")
   await expectAsUsual(tab, "main", "the review")
@@ -143,7 +138,7 @@ async function compareAWholeDay(tab) {
 }
 
 await withTab(process.env.SITE, async tab => {
-  for (const theme of darkThemes) await playFirstMorning(tab, theme)
+  for (const theme of darkThemes) await expectCluesToShow(tab, theme)
   await compareEveryClue(tab)
   await compareAWholeDay(tab)
 })

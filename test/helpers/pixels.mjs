@@ -31,6 +31,13 @@ export async function shareInView(tab, selector) {
   return difference(whole, without)
 }
 
+// Where each of these elements is in the window, with its text as its name.
+export const boxesOf = (tab, selector) => tab.run(
+  selector => [...document.querySelectorAll(selector)]
+    .map(it => ({ name: it.textContent, ...it.getBoundingClientRect().toJSON() })),
+  selector,
+)
+
 // The pixels in each box of the window, at twice the size, where a letter has solid strokes.
 export async function closeUps(tab, boxes) {
   const view =
