@@ -29,9 +29,9 @@ The keys N, E, S and W walk, H turns Hurry on and off, and 1 to 4 turn the plate
 
 ### Walking
 
-- She can go wherever there's a road, until her guess or dark. A mile takes an hour, and she has 12.
+- She can go wherever there's a road, until her guess or dark. A mile takes an hour, and she has 12. A second press is ignored until she has arrived.
 - Wherever she stops, she sketches every custom or border that's there. The shore is a border, and a border is the same spot from either side.
-- With Hurry on, a press takes her to the next crossroads or border. That's two miles from either, and one from anywhere else. It takes as long on the screen as one mile, but each mile counts as if she had walked it, and is drawn in her route.
+- With Hurry on, a press takes her to the next crossroads or border, wherever she could walk. That's two miles from either, and one from anywhere else. It takes as long on the screen as one mile, but each mile counts as if she had walked it, and is drawn in her route.
 - A mile that she hurries past never comes into view. It gives no sketch and no clue, even after a reload, unless she stops there another time.
 - Hurry is off at each new morning, new country and reload, and it can't be used in the review.
 
@@ -56,7 +56,7 @@ The keys N, E, S and W walk, H turns Hurry on and off, and 1 to 4 turn the plate
 ### The map and the browser's themes
 
 - A tick, a cross or a picked clue stops "Watch them spread".
-- When the keyboard reaches a district of a zoomed map, and any of its name is out of the frame or under "Watch them spread", the map jumps to show it, at the same zoom. A click or a tap doesn't move the map. Each morning and review opens with the whole map in view.
+- When the keyboard reaches a district of a zoomed map, and any of its name is out of the frame or under "Watch them spread", the map jumps to show it, at the same zoom. A click or a tap doesn't move the map. Each morning and review opens as it would in a fresh tab, with the whole map in view.
 - The middle of a name is inside its own district, so a click there pins that one. To stay inside, a name may touch a peak, or in a very shallow district its own symbol.
 - The road, the sketches, the legend and the map keep their colors under a high-contrast theme, and under Chromium's automatic dark theme. The rest of the page takes a high-contrast theme's colors, with its highlight for what's picked or ticked. The automatic dark theme darkens the rest only on a light device, where a page can't opt out.
 
@@ -66,8 +66,8 @@ A *move* is anything that you do in a day: walking, hurrying, marking, pinning o
 
 - Each move and new morning is saved in the browser's plain storage. If two tabs save within a few milliseconds, one move may be lost, and a browser that's killed may lose its last minute, even a guess.
 - Only 50 tours are kept. A move in a 51st country drops the one that has gone longest unplayed, with no notice, and it can then be guessed afresh. Playing one country changes no other tour in any other way.
-- A tab that has fallen behind another catches up at its next move or new morning, which does nothing else. It can still pin, or guess the district on its button, if it's on the same morning and no guess has been made.
-- A saved day that can't be read, or couldn't have been played, starts over with no notice, though you may have seen its answer. A mark that can be read never causes that, whatever it says. The guesses before it stand, and any days after it, after an unfinished one or after the fifth are dropped.
+- A tab that has fallen behind another catches up at its next move or new morning, which does nothing else, so it can't skip a review. It can still pin, or guess the district on its button, if it's on the same morning and no guess has been made.
+- A saved tour can always be played on. A day that can't be read, or couldn't have been played, starts over with no notice, though you may have seen its answer. A mark that can be read never causes that, whatever it says. The guesses before it stand, and any days after it, after an unfinished one or after the fifth are dropped.
 - A tour that can't be read is left out. If the whole save isn't a list of tours in JSON, as when it's cut short, every tour is lost.
 - Ticks that were saved before the notebook had pages belong to "Where she woke".
 - A tab that's still open from an older build reads today's saves, but drops what it doesn't know if it saves. One from before pages drops the newer ticks. One from before Hurry takes every mile as seen, so once it saves, the miles that she hurried past give their clues.
@@ -85,14 +85,14 @@ These are proved.
 - **Walking.** She starts at her own crossroads, and each mile follows a road in the direction that she chose. Where she can go, where a hurry ends, what it costs and what she sees at each stop are all as the rules say.
 - **Marks.** The rules hold for what a press does to the ticks and the pin, for when a mark goes, and for which districts fade. Fading doesn't depend on where she really woke, and right ticks never fade that district. All her sketches can be ticked at once, and with no other mark they leave the districts that the review ends with.
 - **The review.** The rules hold for its clues and their order, what each leaves, which clue decides, the missed miles, the marking and the blame. No clue rules out where she woke, no missed mile is a place that she sketched, and no right tick is blamed.
-- **The guess.** A day earns just the points above, and neither a move nor a new morning changes a finished one.
+- **The guess.** A day ends only with a guess and earns just the points above, and neither a move nor a new morning changes a finished one.
 - **Saves.** The rules hold for the 50 tours and for a tab that has fallen behind, and any other tab's move takes effect. Whatever was read, the tour that's resumed could have been played, and keeps the guesses before the damage. One that was really played is resumed as it was. The compiler also checks that the page saves only for a move or a new morning.
 
 These are only tested.
 
 - **Inventing a country.** The spread is compared with a slow model. A sample of countries have five starts, no two districts in one place, each name well inside its district, and fewer than one name in 100 on a peak. slow/every_country.stet has tried the first two in all 999,999.
 - **The rules that the proofs leave out.** Those are reading a save, adding up a tour, finding the deciding clue's mile, and that crossing out adds or removes just that district's cross.
-- **The page.** Its pictures and map are compared with the records, and its review with notes taken from the screen on long walks in five countries. Other tests play by mouse, keyboard and touch, on a phone and a laptop, in two tabs and from damaged saves.
+- **The page.** Its pictures and map are compared with the records, and its review with notes taken from the screen on long walks in five countries. Other tests play by mouse, keyboard and touch, in two tabs and from damaged saves. The legend, the notebook and the atlas's pages fit a phone, and the review's judgment shows at 1280 by 800.
 - **The drawings, by their pixels.** Every custom and border shows on the road, in the notebook and in the review, and every custom in the legend. Each roof, crop, fence and border matches an approved picture and differs from its rivals, a roof by its shape alone. That's on a wide screen in the morning, and not on a phone or at dusk.
 - **The themes, by their pixels.** All 40 clues on the road, and one day's sketches, legend and map, look as usual under each theme. Under high contrast, the words outside the pictures have a contrast of at least 4.5, and whatever is picked, ticked or spent looks different. That's in Chromium's emulation, and not on Windows itself.
 
