@@ -31,7 +31,7 @@ pub live stops = @day.stops(@country, @start.home)
 pub live scenes = @day.scenes(@country, @start.home)
 pub live open_ways = Bearing.all.filter(bearing => @day.can_step(bearing, @country, @start.home))
 
-// Her notebook has a page for each district that she has sketched, in the order that she came to it.
+// Her notebook has a page for each district that she has sketched, the earliest first.
 pub live pages = Set.of(@scenes.map(scene => scene.spot.offset)).keys()
 
 // This changes with each new morning, review or country, so a var for one screen can restart on it.
